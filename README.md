@@ -1,0 +1,3 @@
+# Argyle From Dyed Yarn
+
+Finds the row widths at which a repeating multicolored yarn falls into diamonds.

@@ -1,0 +1,39 @@
+// Yarns for the tests of every module.
+import colors { Color }
+import ./entry
+import ./yarn { Run, Yarn }
+
+pub fn yarn_of(text: Str) -> Yarn { Yarn(entry.read_runs(text.words().map(word => "{word}"))) }
+
+// With only three colors, generated yarns often repeat one, or begin and end with the same one.
+pub table Dye | color: Color {
+  red         | colors.rgb(255, 0, 0)
+  white       | colors.rgb(255, 255, 255)
+  blue        | colors.rgb(0, 0, 255)
+}
+
+pub type Length = Int where 1 <= it <= 9
+pub type Extra = List<(Dye, Length)> where it.size <= 2
+
+// A yarn that's easy to generate. It always has a red run and a white one.
+pub data Sample { before: Extra, red: Length, white: Length, after: Extra }
+
+pub fn Sample.runs(self) -> List<(Dye, Length)> {
+  @before + [(:red, @red), (:white, @white)] + @after
+}
+
+pub fn Sample.yarn(self) -> Yarn {
+  Yarn(@runs().map(((dye, stitches)) => Run { name: dye.name, color: dye.color, stitches }))
+}
+
+// The plain model of a yarn: at least `size` stitches, pulled off the ball one at a time.
+pub fn Sample.unwound(self, size: Int) -> List<Dye> {
+  var strand = List<Dye>()
+  while strand.size < size {
+    for (dye, stitches) in @runs() {
+      for _ in 0..stitches { strand.push(dye) }
+    }
+  }
+
+  strand
+}

@@ -1,0 +1,55 @@
+// A yarn that's dyed in a repeating sequence, measured in stitches from its start.
+import colors { Color }
+
+// This is far beyond any scarf, and keeps products of rows, widths and repeats within an Int.
+pub const max_count = 1_000_000
+
+pub type Count = Int where 1 <= it <= max_count
+
+// One color of the sequence, as the crocheter entered it.
+pub data Run { name: Text, color: Color, stitches: Count }
+
+pub type Yarn {
+  pub readonly runs: List<Run>,
+  pub readonly sequence: List<Color>,  // The color of each stitch, once through the runs.
+}
+  claim 1 <= @sequence.size <= max_count
+  claim @sequence == spelled_out(@runs)
+
+pub table Problem | message: Str {
+  one_color       | "the yarn needs at least two different colors"
+  too_long        | "the colors add up to more than {max_count.with_commas()} stitches"
+}
+
+// Each run's color, once for each of its stitches.
+pub spec fn spelled_out(runs: [Run]) -> [Color] {
+  claim result.size == runs.sum(run => run.stitches)
+
+  last = runs.last() else return []
+  spelled_out(runs[..runs.size - 1]) + range_list(0, last.stitches).map(_ => last.color)
+}
+
+pub fn Yarn.new(runs: [Run]) -> Yarn {
+  claim succeeds
+    == (runs.any(run => run.color != runs[0].color) and runs.sum(run => run.stitches) <= max_count)
+  claim if succeeds { result.runs == runs }
+
+  if runs.all(run => run.color == runs[0].color) { fail Problem.one_color }
+  if runs.sum(run => Int(run.stitches)) > max_count { fail Problem.too_long }
+
+  var sequence = List<Color>()
+  for index, run in runs {
+    invariant sequence == spelled_out(runs[..index])
+
+    sequence.grow_by(run.stitches, run.color)
+  }
+
+  Yarn { runs, sequence }
+}
+
+// Returns the color of a stitch, where the yarn's first is at position 0.
+pub fn Yarn.color_at(self, position: Int) -> Color {
+  require position >= 0
+
+  @sequence[position % @sequence.size]
+}
