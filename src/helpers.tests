@@ -37,3 +37,24 @@ pub fn Sample.unwound(self, size: Int) -> List<Dye> {
 
   strand
 }
+
+pub type Width = Int where 1 <= it <= 40
+pub type SmallTurn = Int where 0 <= it <= 4
+
+// The plain model of a scarf: a hook that moves one stitch at a time, and turns at each edge.
+pub fn crochet(strand: [Dye], width: Int, turn: Int, rows: Int) -> List<List<Color>> {
+  var chart = List<List<Color>>(), used = 0, is_returning = false
+  for _ in 0..rows {
+    var row = List<Color>()
+    for _ in 0..width {
+      row.insert(if is_returning { 0 } else { row.size }, strand[used].color)
+      used += 1
+    }
+
+    chart.push(row)
+    used += turn
+    is_returning = not is_returning
+  }
+
+  chart
+}
