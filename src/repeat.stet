@@ -1,0 +1,141 @@
+// The vertical repeat: the fewest rows after which a scarf looks the same again.
+//
+// It can be shorter than the time that the yarn takes to come round. A sequence may repeat within
+// itself or read the same both ways, and the stitches that differ may all be hidden in turns.
+import colors { Color }
+import ./scarf { Scarf }
+
+pub fn vertical_repeat(scarf: Scarf) -> Int {
+  claim result >= 1
+  claim every row: Int {
+    if row >= 0 { look_alike(scarf, row, row + result) }
+  }
+
+  claim every fewer in 1..result {
+    any row in 0..2 * scarf.yarn.sequence.size { not look_alike(scarf, row, row + fewer) }
+  }
+
+  cycle = full_cycle(scarf)
+  var rows = 1
+  while rows < cycle and not (cycle % rows == 0 and repeats(scarf, rows, cycle)) {
+    invariant 1 <= rows <= cycle
+    invariant every fewer in 1..rows { not repeats_within(scarf, fewer, cycle) }
+
+    // Only the cycle's divisors need trying, since any other repeat would leave a shorter one.
+    prove not repeats_within(scarf, rows, cycle) by {
+      if repeats_within(scarf, rows, cycle) {
+        cycle_repeats(scarf, cycle)
+        remainder_repeats(scarf, cycle, rows, cycle)
+      }
+    }
+
+    rows += 1
+  }
+
+  proof cycle_repeats(scarf, cycle)
+  prove every row: Int {
+    if row >= 0 { look_alike(scarf, row, row + rows) }
+  } by {
+    repeats_forever(scarf, cycle, rows, row)
+  }
+
+  rows
+}
+
+// Returns the rows that it takes to start from the same edge, at the same place in the sequence.
+fn full_cycle(scarf: Scarf) -> Int {
+  claim is_cycle(scarf, result) and result <= 2 * scarf.yarn.sequence.size
+
+  size = scarf.yarn.sequence.size
+  2 * (size / size.gcd(2 * scarf.stride()))
+}
+
+fn repeats(scarf: Scarf, rows: Int, cycle: Int) -> Bool {
+  require rows >= 0
+  claim result == repeats_within(scarf, rows, cycle)
+
+  for row in 0..cycle {
+    invariant repeats_within(scarf, rows, row)
+
+    if not rows_match(scarf, row, row + rows) { return false }
+  }
+
+  true
+}
+
+fn rows_match(scarf: Scarf, first: Int, second: Int) -> Bool {
+  require first >= 0, second >= 0
+  claim result == look_alike(scarf, first, second)
+
+  for column in 0..scarf.width {
+    invariant every done in 0..column { shown(scarf, first, done) == shown(scarf, second, done) }
+
+    (below, above) = (scarf.color_at(first, column), scarf.color_at(second, column))
+    prove below == shown(scarf, first, column) and above == shown(scarf, second, column)
+    if below != above { return false }
+  }
+
+  true
+}
+
+// The color of a stitch in an endless scarf.
+spec fn shown(scarf: Scarf, row: Int, column: Int) -> Color {
+  worked = if row % 2 == 0 { column } else { scarf.width - 1 - column }
+  position = row * (scarf.width + scarf.turn) + worked
+  scarf.yarn.sequence[position.floor_mod(scarf.yarn.sequence.size)]
+}
+
+spec fn look_alike(scarf: Scarf, first: Int, second: Int) -> Bool {
+  every column in 0..scarf.width { shown(scarf, first, column) == shown(scarf, second, column) }
+}
+
+spec fn repeats_within(scarf: Scarf, rows: Int, height: Int) -> Bool {
+  every row in 0..height { look_alike(scarf, row, row + rows) }
+}
+
+spec fn is_cycle(scarf: Scarf, rows: Int) -> Bool {
+  rows > 0 and rows % 2 == 0 and rows * (scarf.width + scarf.turn) % scarf.yarn.sequence.size == 0
+}
+
+proof fn comes_round(scarf: Scarf, cycle: Int, row: Int) {
+  require is_cycle(scarf, cycle), row >= 0
+  claim look_alike(scarf, row, row + cycle)
+}
+
+proof fn cycle_repeats(scarf: Scarf, cycle: Int) {
+  require is_cycle(scarf, cycle)
+  claim repeats_within(scarf, cycle, cycle)
+
+  prove every row in 0..cycle { look_alike(scarf, row, row + cycle) } by {
+    comes_round(scarf, cycle, row)
+  }
+}
+
+// What repeats throughout one cycle repeats in every later one.
+proof fn repeats_forever(scarf: Scarf, cycle: Int, rows: Int, row: Int) {
+  require is_cycle(scarf, cycle), rows >= 0, repeats_within(scarf, rows, cycle), row >= 0
+  claim look_alike(scarf, row, row + rows)
+  decreases row
+
+  if row >= cycle {
+    repeats_forever(scarf, cycle, rows, row - cycle)
+    comes_round(scarf, cycle, row - cycle)
+    comes_round(scarf, cycle, row - cycle + rows)
+  }
+}
+
+// The difference of two repeats is a repeat, and so their remainder is too.
+proof fn remainder_repeats(scarf: Scarf, cycle: Int, short: Int, long: Int) {
+  require is_cycle(scarf, cycle), short > 0, long >= 0
+  require repeats_within(scarf, short, cycle), repeats_within(scarf, long, cycle)
+  claim repeats_within(scarf, long % short, cycle)
+  decreases long
+
+  if long >= short {
+    prove every row in 0..cycle { look_alike(scarf, row, row + (long - short)) } by {
+      repeats_forever(scarf, cycle, short, row + (long - short))
+    }
+
+    remainder_repeats(scarf, cycle, short, long - short)
+  }
+}
