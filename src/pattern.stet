@@ -1,0 +1,84 @@
+// Decides what a scarf looks like.
+//
+// Every second row is worked in the same direction. If two rows use a whole number of the yarn's
+// repeats, its colors stack in columns. If they use a little more or less, the colors shift
+// sideways, one way in the odd rows and the other way in the even ones, and the two sets of
+// diagonals cross in diamonds. If they shift too far, the diagonals break up.
+import ./bands { Band, repeating_bands }
+import ./scarf { Scarf }
+import ./yarn { Yarn }
+
+// A diamond that's any flatter than this reads as speckle.
+const min_diamond_rows = 12
+
+// These are in the order that they're ranked.
+pub type Kind = diamonds | stripes | speckle
+
+pub table Pattern | kind: Kind | label: Str {
+  diamonds        | :diamonds  | "diamonds"
+  zigzag          | :stripes   | "stripes, zigzag"
+  upright         | :stripes   | "stripes, upright"
+  across          | :stripes   | "stripes, across"
+  speckle         | :speckle   | "speckle"
+}
+
+// What a yarn's bands allow, whatever the width.
+pub type Classifier {
+  pub readonly period: Int,
+  max_shift: Int,       // The furthest that the colors can shift and still draw diagonals.
+  max_filled_row: Int,  // The widest row that the bands are long enough to fill.
+}
+
+pub fn Classifier.new(yarn: Yarn) -> Classifier {
+  bands = repeating_bands(yarn)
+  period = bands.sum(band => band.length())
+
+  // A diamond is `2 * period / shift` rows tall. For diagonals to show, a third of the stitches
+  // have to lie over their own band in the row two below.
+  max_shift = largest(2 * period / min_diamond_rows, shift => {
+    stands_out(bands, 3, length => max(length - shift, 0))
+  })
+
+  max_filled_row = largest(period, width => {
+    stands_out(bands, 2, length => if length >= width { length } else { 0 })
+  })
+
+  Classifier { period, max_shift, max_filled_row }
+}
+
+// Returns how many stitches further into the sequence a row starts than the row two below it. It's
+// negative if the row starts earlier.
+pub fn Classifier.shift(self, scarf: Scarf) -> Int {
+  ahead = 2 * scarf.stride() % @period
+  if 2 * ahead > @period { ahead - @period } else { ahead }
+}
+
+pub fn Classifier.classify(self, width: Int, shift: Int) -> Pattern {
+  if width <= @max_filled_row { return :across }
+  if shift == 0 { return :upright }
+  if shift.abs() > @max_shift { return :speckle }
+
+  // A diamond is one repeat wide. With room for only half of one, a color goes from edge to edge
+  // and back without crossing itself.
+  if 3 * width > 2 * @period { :diamonds } else { :zigzag }
+}
+
+// Returns whether at least one stitch in `one_in` counts, whichever color is taken for the
+// background and left out. Otherwise one long color would hide that the rest are only flecks.
+fn stands_out(bands: [Band], one_in: Int, counted_stitches: fn(Int) -> Int) -> Bool {
+  var surplus_by_color = Map<u32, Int>(), surplus = 0
+  for band in bands {
+    extra = one_in * counted_stitches(band.length()) - band.length()
+    surplus_by_color.get_or_insert(band.color.rgba, 0) += extra
+    surplus += extra
+  }
+
+  surplus_by_color.all((_, background) => surplus - background >= 0)
+}
+
+// Counts up from 1, and returns the last number that's accepted, or 0.
+fn largest(limit: Int, accepts: fn(Int) -> Bool) -> Int {
+  var number = 0
+  while number < limit and accepts(number + 1) { number += 1 }
+  number
+}
