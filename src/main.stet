@@ -2,18 +2,26 @@ import cli
 import io
 import system
 import ./entry
-import ./report
+import ./report { report }
+import ./scarf { Turn }
+import ./survey { survey }
+import ./widths { Widths }
 import ./yarn { Yarn }
 
 // Finds the row widths at which a multicolored yarn falls into diamonds. Give each color in order,
 // with the number of stitches that it lasts, as in: navy:12 cream=#f5ecd7:6 firebrick:12
-data Options { colors: List<Text> }
+data Options {
+  colors: List<Text>,
+  widths: Widths,  // the stitches in a row to try, as in 20-40
+  turn: Turn = 1,  // how many stitches' worth of yarn each turn uses
+}
 
-Options is cli.Cli { colors as "COLOR:STITCHES" }
+Options is cli.Cli { colors as "COLOR:STITCHES", widths as "-w --widths FROM-TO" }
 
 fn run(options: Options) {
   dyed = Yarn(entry.read_runs(options.colors))
-  io.write_stdout(report.describe_yarn(dyed))
+  findings = survey(dyed, options.widths, options.turn)
+  io.write_stdout(report(dyed, options.turn, findings))
 }
 
 fn report_error(exit_code: u8, message: Str) -> u8 {

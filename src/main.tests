@@ -7,16 +7,19 @@ fn refusal(message: Str) -> CommandResult {
   CommandResult { exit_code: 2, stderr: "argyle: {message}\n" }
 }
 
-test "it describes the yarn" with scenarios {
+const sample_report: [u8] = embed "../test/golden/report.txt"
+
+test "it reports on each width" with scenarios {
   with_tool(() => {
-    expect run_command("red:6 blue:4")
-      == CommandResult { stdout: "Yarn: 6 red, 4 blue (10 stitches)\n" }
+    result = run_command("navy:12 wheat:6 firebrick:12 --widths 26-32")
+    expect (result.exit_code, result.stdout.bytes, result.stderr) == (0, sample_report, "")
   })
 }
 
 test "a mistake in the yarn is explained" with scenarios {
   with_tool(() => {
-    expect run_command("red:6 blue") == refusal("blue: write a color and its stitches, as in red:6")
-    expect run_command("red:6") == refusal("the yarn needs at least two different colors")
+    expect run_command("-w 9 red:6 blue")
+      == refusal("blue: write a color and its stitches, as in red:6")
+    expect run_command("-w 9 red:6") == refusal("the yarn needs at least two different colors")
   })
 }
