@@ -1,0 +1,62 @@
+// The trial errors. Uneven tension makes a band last one stitch more or one fewer than it should.
+// Nothing here knows about widths, so every width meets the same errors at the same places in the
+// yarn.
+import colors { Color }
+import random
+import ./bands { Band, band_at, repeating_bands }
+import ./yarn { Yarn }
+
+// How uneven the tension is: the share of bands that come out a stitch off.
+pub type Percent = Int where 0 <= it <= 100
+
+pub type Trials { first_band: Band, bands: List<Band>, seed: Int }
+
+pub fn Trials.new(yarn: Yarn, seed: Int) -> Trials {
+  Trials { first_band: band_at(yarn, 0), bands: repeating_bands(yarn), seed }
+}
+
+// Returns one trial's yarn, with none of it worked yet.
+pub fn Trials.strand(self, trial: Int, unevenness: Percent) -> Strand {
+  Strand {
+    bands: @bands,
+    errors: random.stream(@seed, trial),
+    unevenness,
+    color: @first_band.color,
+    stitches_left: @first_band.length(),
+  }
+}
+
+// A yarn that's being worked unevenly. Errors begin at its first change of color.
+pub type Strand {
+  bands: [Band],
+  errors: random.Rng,
+  unevenness: Percent,
+  next_band: Size = 0,
+  stitches_left: Int,            // In the current band.
+  pub readonly color: Color,     // Of the next stitch.
+  pub readonly gained: Int = 0,  // Extra stitches, less missing ones, in the bands reached so far.
+}
+
+pub fn Strand.work(edit self, stitches: Int) {
+  require stitches >= 0
+
+  @stitches_left -= stitches
+  while @stitches_left <= 0 {
+    band = @bands[@next_band]
+    error = next_error(edit @errors, @unevenness)
+    @color = band.color
+    @stitches_left += band.length() + error
+    @gained += error
+    @next_band = if @next_band + 1 == @bands.size { 0 } else { @next_band + 1 }
+  }
+}
+
+// There's one draw for each band, whatever the unevenness. So a more uneven trial has all the
+// errors of a less uneven one, and some more.
+fn next_error(edit errors: random.Rng, unevenness: Percent) -> Int {
+  claim -1 <= result <= 1
+  claim if unevenness == 0 { result == 0 }
+
+  draw = errors.below(200)
+  if draw < unevenness { -1 } else if draw >= 200 - unevenness { 1 } else { 0 }
+}
