@@ -1,0 +1,66 @@
+// Measures how much uneven tension a pattern survives.
+//
+// An old error only moves the whole pattern, so a row is judged by the errors between it and the
+// row two below, which change its shift.
+import ./pattern { Classifier }
+import ./scarf { Scarf }
+import ./trials { Percent, Strand, Trials }
+
+const levels: List<Percent> = [1, 2, 3, 5, 7, 10, 15, 20, 30, 40, 50, 70, 100]
+const trials_per_level = 100
+const rows_per_trial = 50
+const rows_per_level = trials_per_level * rows_per_trial
+
+pub data Tolerance {
+  survives: Percent,  // Nine rows in ten were intact at this level, and at every lower one.
+  intact_rows: Int,   // At all of the levels together.
+}
+
+pub fn Tolerance.intact_percent(self) -> F64 {
+  100.0 * F64(@intact_rows) / F64(levels.size * rows_per_level)
+}
+
+pub fn tolerance(scarf: Scarf, classifier: Classifier, trials: Trials) -> Tolerance {
+  summarize(levels.map(level => {
+    var intact = 0
+    for trial in 0..trials_per_level {
+      intact += count_intact_rows(scarf, classifier, trials.strand(trial, level))
+    }
+
+    intact
+  }))
+}
+
+fn summarize(intact_by_level: [Int]) -> Tolerance {
+  passed = intact_by_level.find_where(intact => 10 * intact < 9 * rows_per_level) else levels.size
+  Tolerance {
+    survives: if passed == 0 { 0 } else { levels[passed - 1] },
+    intact_rows: intact_by_level.sum(),
+  }
+}
+
+fn count_intact_rows(scarf: Scarf, classifier: Classifier, take strand: Strand) -> Int {
+  planned = classifier.shift(scarf)
+  var gained_two_below = strand.gained, intact = 0
+  strand.work(scarf.stride())
+  var gained_below = strand.gained
+  for _ in 0..rows_per_trial {
+    strand.work(scarf.stride())
+
+    // An extra stitch in a band leaves the work one stitch less far along the sequence.
+    actual = planned - (strand.gained - gained_two_below)
+    if keeps_pattern(classifier, scarf.width, planned, actual) { intact += 1 }
+    gained_two_below = gained_below
+    gained_below = strand.gained
+  }
+
+  intact
+}
+
+// Diagonals that turn back spoil a pattern as much as ones that stall or break up. Stripes across
+// the scarf have no direction to lose.
+fn keeps_pattern(classifier: Classifier, width: Int, planned: Int, actual: Int) -> Bool {
+  pattern = classifier.classify(width, planned)
+  classifier.classify(width, actual) == pattern
+    and (pattern is :across or actual.sign() == planned.sign())
+}
