@@ -5,6 +5,7 @@ import ./entry
 import ./report { report }
 import ./scarf { Turn }
 import ./survey { survey }
+import ./trials { Trials }
 import ./widths { Widths }
 import ./yarn { Yarn }
 
@@ -14,13 +15,15 @@ data Options {
   colors: List<Text>,
   widths: Widths,  // the stitches in a row to try, as in 20-40
   turn: Turn = 1,  // how many stitches' worth of yarn each turn uses
+  seed: Int = 1,   // chooses the set of trial errors
 }
 
 Options is cli.Cli { colors as "COLOR:STITCHES", widths as "-w --widths FROM-TO" }
 
 fn run(options: Options) {
   dyed = Yarn(entry.read_runs(options.colors))
-  findings = survey(dyed, options.widths, options.turn)
+  trials = Trials(dyed, options.seed)
+  findings = survey(dyed, options.widths, options.turn, trials)
   io.write_stdout(report(dyed, options.turn, findings))
 }
 

@@ -9,10 +9,17 @@ fn refusal(message: Str) -> CommandResult {
 
 const sample_report: [u8] = embed "../test/golden/report.txt"
 
-test "it reports on each width" with scenarios {
+test "it ranks the widths" with scenarios {
   with_tool(() => {
     result = run_command("navy:12 wheat:6 firebrick:12 --widths 26-32")
     expect (result.exit_code, result.stdout.bytes, result.stderr) == (0, sample_report, "")
+  })
+}
+
+test "it says so if there are no diamonds" with scenarios {
+  with_tool(() => {
+    expect run_command("red:6 blue:6 -w 8").stdout
+      .ends_with("None of these widths makes diamonds.\n")
   })
 }
 

@@ -4,8 +4,10 @@ import ./scarf { Turn }
 import ./survey { Finding }
 import ./yarn { Yarn }
 
-pub fn report(yarn: Yarn, turn: Turn, findings: [Finding]) -> Text {
-  "{describe_yarn(yarn, turn)}\n{findings_table(findings)}\n{legend}\n"
+pub fn report(yarn: Yarn, turn: Turn, ranked: [Finding]) -> Text {
+  require not ranked.is_empty()
+
+  "{describe_yarn(yarn, turn)}\n{findings_table(ranked)}\n{legend}\n\n{verdict(ranked[0])}\n"
 }
 
 fn describe_yarn(yarn: Yarn, turn: Turn) -> Text {
@@ -16,24 +18,33 @@ fn describe_yarn(yarn: Yarn, turn: Turn) -> Text {
 fn stitches(count: Int) -> Text { count.with_noun("stitch", "stitches") }
 
 const legend = """
-  shift      stitches that the colors move sideways every two rows
-  repeat     rows until the scarf repeats exactly
+  shift     stitches that the colors move sideways every two rows
+  repeat    rows until the scarf repeats exactly
+  survives  share of colors that can come out a stitch off, with 9 rows in 10 still in pattern
+  intact    share of rows that stayed in pattern, over all the trials
   """
 
 fn findings_table(findings: [Finding]) -> Text {
-  var lines: List<List<Text>> = [["width", "pattern", "shift", "repeat"]]
-  for finding in findings {
-    lines.push([
-      "{finding.width}",
-      finding.pattern.label,
-      signed(finding.shift),
-      "{finding.repeat}",
-    ])
-  }
-
-  unicode.format_table(lines, [:right, :left, :right, :right])
+  var lines: List<List<Text>> = [["width", "pattern", "shift", "repeat", "survives", "intact"]]
+  for finding in findings { lines.push(cells(finding)) }
+  unicode.format_table(lines, [:right, :left, :right, :right, :right, :right])
 }
 
-fn signed(number: Int) -> Text {
-  if number > 0 { "+{number}" } else { "{number}" }
+fn cells(finding: Finding) -> List<Text> {
+  [
+    "{finding.width}",
+    finding.pattern.label,
+    if finding.shift > 0 { "+{finding.shift}" } else { "{finding.shift}" },
+    "{finding.repeat}",
+    finding.tolerance.map(tolerance => "{tolerance.survives}%") else "-",
+    finding.tolerance.map(tolerance => "{tolerance.intact_percent().to_fixed(1)}%") else "-",
+  ]
+}
+
+fn verdict(best: Finding) -> Text {
+  if best.pattern is :diamonds {
+    "The best width for diamonds is {stitches(best.width)}."
+  } else {
+    "None of these widths makes diamonds."
+  }
 }

@@ -1,24 +1,73 @@
-// Tries a yarn at each width.
+// Tries a yarn at each width, and ranks the results.
 import ./pattern { Classifier, Pattern }
 import ./repeat { vertical_repeat }
 import ./scarf { Scarf, Turn }
+import ./tension { Tolerance, tolerance }
+import ./trials { Trials }
 import ./widths { Widths }
 import ./yarn { Count, Yarn }
 
-pub data Finding { width: Count, pattern: Pattern, shift: Int, repeat: Int }
-
-pub fn survey(yarn: Yarn, widths: Widths, turn: Turn) -> List<Finding> {
-  classifier = Classifier(yarn)
-  var findings = List<Finding>()
-  for width in widths.narrowest..widths.widest + 1 {
-    findings.push(examine(Scarf { yarn, width, turn }, classifier))
-  }
-
-  findings
+pub data Finding {
+  width: Count,
+  pattern: Pattern,
+  shift: Int,
+  repeat: Int,
+  tolerance: Tolerance?,  // Speckle has no pattern to lose, so it isn't tried.
 }
 
-fn examine(scarf: Scarf, classifier: Classifier) -> Finding {
+// Returns a finding for each width, with the best first.
+pub fn survey(yarn: Yarn, widths: Widths, turn: Turn, trials: Trials) -> List<Finding> {
+  claim result.size == widths.widest - widths.narrowest + 1
+  claim every width in widths.narrowest..=widths.widest {
+    any finding in result { finding.width == width }
+  }
+
+  claim every finding in result {
+    finding == examine(Scarf { yarn, width: finding.width, turn }, Classifier(yarn), trials)
+  }
+
+  claim every lower in 0..result.size {
+    every higher in 0..lower { not is_better(result[lower], result[higher]) }
+  }
+
+  classifier = Classifier(yarn)
+  findings = List.filled_by(widths.widest - widths.narrowest + 1, index => {
+    examine(Scarf { yarn, width: widths.narrowest + index, turn }, classifier, trials)
+  })
+
+  findings.sorted_by(finding => rank_key(finding))
+}
+
+fn examine(scarf: Scarf, classifier: Classifier, trials: Trials) -> Finding {
+  claim result.width == scarf.width
+
   shift = classifier.shift(scarf)
   pattern = classifier.classify(scarf.width, shift)
-  Finding { width: scarf.width, pattern, shift, repeat: vertical_repeat(scarf) }
+  Finding {
+    width: scarf.width,
+    pattern,
+    shift,
+    repeat: vertical_repeat(scarf),
+    tolerance: if pattern is :speckle { none } else { tolerance(scarf, classifier, trials) },
+  }
+}
+
+fn rank_key(finding: Finding) -> (Int, Int, Int, Int) {
+  (survives, intact_rows) = match finding.tolerance {
+    some(tolerance) => (tolerance.survives, tolerance.intact_rows)
+    none => (0, 0)
+  }
+
+  (Int(finding.pattern.kind), -survives, -intact_rows, finding.width)
+}
+
+spec fn is_better(a: Finding, b: Finding) -> Bool {
+  if a.pattern.kind != b.pattern.kind {
+    return a.pattern.kind is :diamonds or b.pattern.kind is :speckle
+  }
+
+  ours = a.tolerance else return false
+  theirs = b.tolerance else return false
+  ours.survives > theirs.survives
+    or (ours.survives == theirs.survives and ours.intact_rows > theirs.intact_rows)
 }

@@ -1,0 +1,18 @@
+import ./helpers { yarn_of }
+
+fn findings_of(colors: Str, narrowest: Count, widest: Count) -> List<Finding> {
+  dyed = yarn_of(colors)
+  survey(dyed, Widths { narrowest, widest }, 1, Trials(dyed, 1))
+}
+
+test "diamonds come first, then stripes, and then speckle from the narrowest" {
+  widths = findings_of("red:6 white:6 blue:6", 14, 19).map(finding => finding.width)
+  expect widths[..2].sorted() == [16, 18]
+  expect widths[2..] == [17, 14, 15, 19]
+}
+
+test "a width's result doesn't depend on the others in the range" {
+  for finding in findings_of("red:12 white:10 blue:14", 33, 37) {
+    expect findings_of("red:12 white:10 blue:14", finding.width, finding.width) == [finding]
+  }
+}
