@@ -15,11 +15,13 @@ pub fn Trials.new(yarn: Yarn, seed: Int) -> Trials {
   Trials { first_band: band_at(yarn, 0), bands: repeating_bands(yarn), seed }
 }
 
-// Returns one trial's yarn, with none of it worked yet.
+// Returns one trial's yarn, with none of it worked yet. Trials come in pairs with opposite errors,
+// so that the luck of the draw can't favor the widths that prefer a tight hand, or a loose one.
 pub fn Trials.strand(self, trial: Int, unevenness: Percent) -> Strand {
   Strand {
     bands: @bands,
-    errors: random.stream(@seed, trial),
+    errors: random.stream(@seed, trial / 2),
+    is_mirrored: trial % 2 == 1,
     unevenness,
     color: @first_band.color,
     stitches_left: @first_band.length(),
@@ -30,6 +32,7 @@ pub fn Trials.strand(self, trial: Int, unevenness: Percent) -> Strand {
 pub type Strand {
   bands: [Band],
   errors: random.Rng,
+  is_mirrored: Bool,
   unevenness: Percent,
   next_band: Size = 0,
   stitches_left: Int,            // In the current band.
@@ -43,7 +46,8 @@ pub fn Strand.work(edit self, stitches: Int) {
   @stitches_left -= stitches
   while @stitches_left <= 0 {
     band = @bands[@next_band]
-    error = next_error(edit @errors, @unevenness)
+    drawn = next_error(edit @errors, @unevenness)
+    error = if @is_mirrored { -drawn } else { drawn }
     @color = band.color
     @stitches_left += band.length() + error
     @gained += error

@@ -35,8 +35,9 @@ test "more unevenness keeps the errors of less" (seed: Int) {
   for band, error in errors_seen(seed, 3, 10) { expect error == 0 or error == more[band] }
 }
 
-test "each trial and each seed has its own errors" {
-  expect errors_seen(1, 0, 20) != errors_seen(1, 1, 20)
+test "trials come in opposite pairs, and each pair and each seed has its own errors" {
+  expect errors_seen(1, 0, 20) == errors_seen(1, 1, 20).map(error => -error)
+  expect errors_seen(1, 0, 20) != errors_seen(1, 2, 20)
   expect errors_seen(1, 0, 20) != errors_seen(2, 0, 20)
 }
 

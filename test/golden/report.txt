@@ -2,10 +2,10 @@ Yarn: 12 navy, 6 wheat, 12 firebrick (30 stitches)
 Each turn uses 1 stitch of it.
 
 width  pattern           shift  repeat  survives  intact
-   28  diamonds             -2      30       20%   90.0%
-   27  diamonds             -4      30       20%   89.9%
-   31  diamonds             +4      30       20%   89.3%
-   30  diamonds             +2      30       20%   88.6%
+   27  diamonds             -4      30       20%   90.2%
+   28  diamonds             -2      30       20%   89.9%
+   31  diamonds             +4      30       20%   89.2%
+   30  diamonds             +2      30       20%   89.0%
    29  stripes, upright      0       2        1%   52.6%
    26  speckle              -6      10         -       -
    32  speckle              +6      10         -       -
@@ -15,4 +15,4 @@ repeat    rows until the scarf repeats exactly
 survives  share of colors that can come out a stitch off, with 9 rows in 10 still in pattern
 intact    share of rows that stayed in pattern, over all the trials
 
-The best width for diamonds is 28 stitches.
+The best width for diamonds is 27 stitches.
