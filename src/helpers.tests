@@ -58,3 +58,14 @@ pub fn crochet(strand: [Dye], width: Int, turn: Int, rows: Int) -> List<List<Col
 
   chart
 }
+
+// Reads a swatch back into a chart, from a fully lit pixel in each stitch of 10 by 10.
+pub fn read_swatch(ppm: [u8], width: Int, rows: Int) -> List<List<Color>> {
+  pixels = ppm.strip_prefix("P6\n{10 * width} {10 * rows}\n255\n") else panic("the wrong header")
+  expect pixels.size == 3 * 100 * width * rows
+  List.filled_by(rows, row => List.filled_by(width, column => {
+    (x, y) = (10 * (width - 1 - column) + 5, 10 * (rows - 1 - row) + 5)
+    at = 3 * (y * 10 * width + x)
+    colors.rgb(pixels[at], pixels[at + 1], pixels[at + 2])
+  }))
+}

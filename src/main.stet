@@ -1,30 +1,56 @@
 import cli
+import colors { Color }
 import io
 import system
 import ./entry
 import ./report { report }
-import ./scarf { Turn }
+import ./scarf { Scarf, Turn }
 import ./survey { survey }
+import ./swatch { write_ppm }
 import ./trials { Trials }
 import ./widths { Widths }
-import ./yarn { Yarn }
+import ./yarn { Count, Yarn }
 
 // Finds the row widths at which a multicolored yarn falls into diamonds. Give each color in order,
 // with the number of stitches that it lasts, as in: navy:12 cream=#f5ecd7:6 firebrick:12
 data Options {
   colors: List<Text>,
-  widths: Widths,  // the stitches in a row to try, as in 20-40
-  turn: Turn = 1,  // how many stitches' worth of yarn each turn uses
-  seed: Int = 1,   // chooses the set of trial errors
+  widths: Widths,    // the stitches in a row to try, as in 20-40
+  turn: Turn = 1,    // how many stitches' worth of yarn each turn uses
+  seed: Int = 1,     // chooses the set of trial errors
+  out: cli.File?,    // save swatches of the best widths in this folder
+  best: Count = 3,   // how many widths to save
+  rows: Count = 80,  // the length of a swatch
 }
 
-Options is cli.Cli { colors as "COLOR:STITCHES", widths as "-w --widths FROM-TO" }
+Options is cli.Cli {
+  colors as "COLOR:STITCHES", widths as "-w --widths FROM-TO", out as "-o --out FOLDER"
+}
 
 fn run(options: Options) {
   dyed = Yarn(entry.read_runs(options.colors))
   trials = Trials(dyed, options.seed)
   findings = survey(dyed, options.widths, options.turn, trials)
-  io.write_stdout(report(dyed, options.turn, findings))
+  var text = report(dyed, options.turn, findings)
+  if options.out?.path() is some(folder) {
+    best = findings.first_items(options.best)
+    io.make_folders(folder)
+    for finding in best {
+      save_width(folder, Scarf { yarn: dyed, width: finding.width, turn: options.turn }, options)
+    }
+
+    text += "Saved the best {best.size} in {folder}.\n"
+  }
+
+  io.write_stdout(text)
+}
+
+fn save_width(folder: Path, scarf: Scarf, options: Options) {
+  save_swatch("{folder}/width-{scarf.width}.ppm", scarf.chart(options.rows))
+}
+
+fn save_swatch(path: Path, chart: [List<Color>]) {
+  io.save_with(path, add => write_ppm(chart, add))
 }
 
 fn report_error(exit_code: u8, message: Str) -> u8 {

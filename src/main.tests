@@ -1,5 +1,6 @@
 // These tests run the real main on a simulated machine.
-import server/scenarios { CommandResult, run_command }
+import server/scenarios { CommandResult, read_file_bytes, run_command, write_file }
+import ./helpers { Sample, crochet, read_swatch }
 
 fn with_tool(scene: fn()) { scenarios.run(main, autostart: false, scene) }
 
@@ -20,6 +21,32 @@ test "it says so if there are no diamonds" with scenarios {
   with_tool(() => {
     expect run_command("red:6 blue:6 -w 8").stdout
       .ends_with("None of these widths makes diamonds.\n")
+  })
+}
+
+fn saved(path: Str) -> List<u8> { read_file_bytes(path) else panic("{path} wasn't saved") }
+
+test "it saves swatches of the best widths" with scenarios {
+  strand = Sample { before: [], red: 6, white: 5, after: [(:blue, 7)] }.unwound(200)
+  with_tool(() => {
+    result = run_command("red:6 white:5 blue:7 -w 13-19 --turn 2 --rows 9 --best 2 --out a/b")
+    expect result.stdout.ends_with("Saved the best 2 in a/b.\n")
+    for width in 13..=19 {
+      path = "a/b/width-{width}.ppm"
+      if width is 15 | 17 {
+        expect read_swatch(saved(path), width, 9) == crochet(strand, width, 2, 9)
+      } else {
+        expect read_file_bytes(path) is none
+      }
+    }
+  })
+}
+
+test "it fails if it can't save" with scenarios {
+  with_tool(() => {
+    write_file("taken", "")
+    result = run_command("red:6 blue:6 -w 8 --out taken")
+    expect result.exit_code == 1 and result.stderr.starts_with("argyle: \"taken\": ")
   })
 }
 

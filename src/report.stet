@@ -43,7 +43,7 @@ fn cells(finding: Finding) -> List<Text> {
 
 fn verdict(best: Finding) -> Text {
   if best.pattern is :diamonds {
-    "The best width for diamonds is {stitches(best.width)}."
+    "The most forgiving diamonds are at a width of {stitches(best.width)}."
   } else {
     "None of these widths makes diamonds."
   }

@@ -15,4 +15,4 @@ repeat    rows until the scarf repeats exactly
 survives  share of colors that can come out a stitch off, with 9 rows in 10 still in pattern
 intact    share of rows that stayed in pattern, over all the trials
 
-The best width for diamonds is 27 stitches.
+The most forgiving diamonds are at a width of 27 stitches.
