@@ -7,7 +7,8 @@ import ./report { report }
 import ./scarf { Scarf, Turn }
 import ./survey { survey }
 import ./swatch { write_ppm }
-import ./trials { Trials }
+import ./tension { uneven_chart }
+import ./trials { Percent, Trials }
 import ./widths { Widths }
 import ./yarn { Count, Yarn }
 
@@ -15,12 +16,13 @@ import ./yarn { Count, Yarn }
 // with the number of stitches that it lasts, as in: navy:12 cream=#f5ecd7:6 firebrick:12
 data Options {
   colors: List<Text>,
-  widths: Widths,    // the stitches in a row to try, as in 20-40
-  turn: Turn = 1,    // how many stitches' worth of yarn each turn uses
-  seed: Int = 1,     // chooses the set of trial errors
-  out: cli.File?,    // save swatches of the best widths in this folder
-  best: Count = 3,   // how many widths to save
-  rows: Count = 80,  // the length of a swatch
+  widths: Widths,        // the stitches in a row to try, as in 20-40
+  turn: Turn = 1,        // how many stitches' worth of yarn each turn uses
+  seed: Int = 1,         // chooses the set of trial errors
+  out: cli.File?,        // save swatches of the best widths in this folder
+  best: Count = 3,       // how many widths to save
+  rows: Count = 80,      // the length of a swatch
+  uneven: Percent = 20,  // the percentage of colors that are a stitch off in the uneven swatch
 }
 
 Options is cli.Cli {
@@ -36,7 +38,12 @@ fn run(options: Options) {
     best = findings.first_items(options.best)
     io.make_folders(folder)
     for finding in best {
-      save_width(folder, Scarf { yarn: dyed, width: finding.width, turn: options.turn }, options)
+      save_width(
+        folder,
+        Scarf { yarn: dyed, width: finding.width, turn: options.turn },
+        trials,
+        options,
+      )
     }
 
     text += "Saved the best {best.size} in {folder}.\n"
@@ -45,8 +52,12 @@ fn run(options: Options) {
   io.write_stdout(text)
 }
 
-fn save_width(folder: Path, scarf: Scarf, options: Options) {
+fn save_width(folder: Path, scarf: Scarf, trials: Trials, options: Options) {
   save_swatch("{folder}/width-{scarf.width}.ppm", scarf.chart(options.rows))
+  save_swatch(
+    "{folder}/width-{scarf.width}-uneven.ppm",
+    uneven_chart(scarf, options.rows, trials, options.uneven),
+  )
 }
 
 fn save_swatch(path: Path, chart: [List<Color>]) {

@@ -42,6 +42,18 @@ test "it saves swatches of the best widths" with scenarios {
   })
 }
 
+test "the uneven swatch follows --uneven, and the planned one doesn't" with scenarios {
+  with_tool(() => {
+    expect run_command("red:6 blue:6 -w 12 --rows 9 --uneven 0 --out even").exit_code == 0
+    expect saved("even/width-12-uneven.ppm") == saved("even/width-12.ppm")
+
+    expect run_command("red:6 blue:6 -w 12 --rows 9 --uneven 100 --out rough").exit_code == 0
+    expect saved("rough/width-12.ppm") == saved("even/width-12.ppm")
+    rough = read_swatch(saved("rough/width-12-uneven.ppm"), 12, 9)
+    expect rough != read_swatch(saved("even/width-12.ppm"), 12, 9)
+  })
+}
+
 test "it fails if it can't save" with scenarios {
   with_tool(() => {
     write_file("taken", "")

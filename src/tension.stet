@@ -2,9 +2,11 @@
 //
 // An old error only moves the whole pattern, so a row is judged by the errors between it and the
 // row two below, which change its shift.
+import colors { Color }
 import ./pattern { Classifier }
 import ./scarf { Scarf }
 import ./trials { Percent, Strand, Trials }
+import ./yarn { Count }
 
 const levels: List<Percent> = [1, 2, 3, 5, 7, 10, 15, 20, 30, 40, 50, 70, 100]
 const trials_per_level = 100
@@ -63,4 +65,27 @@ fn keeps_pattern(classifier: Classifier, width: Int, planned: Int, actual: Int) 
   pattern = classifier.classify(width, planned)
   classifier.classify(width, actual) == pattern
     and (pattern is :across or actual.sign() == planned.sign())
+}
+
+// Returns the colors of the first trial scarf, laid out like `Scarf.chart`.
+pub fn uneven_chart(
+  scarf: Scarf,
+  rows: Count,
+  trials: Trials,
+  unevenness: Percent,
+) -> List<List<Color>> {
+  var strand = trials.strand(0, unevenness), chart = List<List<Color>>()
+  for row in 0..rows {
+    var stitches = List<Color>()
+    for _ in 0..scarf.width {
+      stitches.push(strand.color)
+      strand.work(1)
+    }
+
+    if row % 2 == 1 { stitches.reverse() }
+    chart.push(stitches)
+    strand.work(scarf.turn)
+  }
+
+  chart
 }

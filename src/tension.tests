@@ -1,5 +1,4 @@
-import ./helpers { yarn_of }
-import ./yarn { Count }
+import ./helpers { Sample, SmallTurn, Width, crochet, yarn_of }
 
 fn tolerance_of(colors: Str, width: Count) -> Tolerance {
   dyed = yarn_of(colors)
@@ -54,4 +53,14 @@ test "intact rows match a count from the stitches" (trial: u8, unevenness: Perce
 
   scarf = Scarf { yarn: dyed, width, turn: 1 }
   expect count_intact_rows(scarf, Classifier(dyed), trials.strand(trial, unevenness)) == expected
+}
+
+test "with no errors, the trial scarf is the planned one" (
+  sample: Sample,
+  width: Width,
+  turn: SmallTurn,
+) {
+  dyed = sample.yarn()
+  expect uneven_chart(Scarf { yarn: dyed, width, turn }, 12, Trials(dyed, 1), 0)
+    == crochet(sample.unwound(12 * (width + turn)), width, turn, 12)
 }
