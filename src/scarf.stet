@@ -11,6 +11,11 @@ pub data Scarf { yarn: read Yarn, width: Count, turn: Turn }
 // Returns the yarn that a row uses, along with its turn.
 pub fn Scarf.stride(self) -> Int { @width + @turn }
 
+// Returns the column that a row ends in.
+pub fn Scarf.last_column(self, row: Int) -> Int {
+  if row % 2 == 0 { @width - 1 } else { 0 }
+}
+
 // Returns how far along the yarn a stitch is.
 pub fn Scarf.position(self, row: Int, column: Int) -> Int {
   require row >= 0, 0 <= column < @width
