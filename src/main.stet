@@ -2,6 +2,7 @@ import cli
 import colors { Color }
 import io
 import system
+import ./checkpoint_sheet { checkpoint_sheet }
 import ./entry
 import ./report { report }
 import ./scarf { Scarf, Turn }
@@ -19,9 +20,9 @@ data Options {
   widths: Widths,        // the stitches in a row to try, as in 20-40
   turn: Turn = 1,        // how many stitches' worth of yarn each turn uses
   seed: Int = 1,         // chooses the set of trial errors
-  out: cli.File?,        // save swatches of the best widths in this folder
+  out: cli.File?,        // save swatches and checkpoints for the best widths in this folder
   best: Count = 3,       // how many widths to save
-  rows: Count = 80,      // the length of a swatch
+  rows: Count = 80,      // how many rows they cover
   uneven: Percent = 20,  // the percentage of colors that are a stitch off in the uneven swatch
 }
 
@@ -58,6 +59,7 @@ fn save_width(folder: Path, scarf: Scarf, trials: Trials, options: Options) {
     "{folder}/width-{scarf.width}-uneven.ppm",
     uneven_chart(scarf, options.rows, trials, options.uneven),
   )
+  io.save("{folder}/width-{scarf.width}-checkpoints.txt", checkpoint_sheet(scarf, options.rows))
 }
 
 fn save_swatch(path: Path, chart: [List<Color>]) {

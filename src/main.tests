@@ -54,6 +54,16 @@ test "the uneven swatch follows --uneven, and the planned one doesn't" with scen
   })
 }
 
+const sample_checkpoints: [u8] = embed "../test/golden/checkpoints.txt"
+
+test "it saves checkpoints" with scenarios {
+  with_tool(() => {
+    expect run_command("navy:8 cream=#f5ecd7:4 red:8 cream:4 -w 22 --rows 14 --out a").exit_code
+      == 0
+    expect saved("a/width-22-checkpoints.txt") == sample_checkpoints
+  })
+}
+
 test "it fails if it can't save" with scenarios {
   with_tool(() => {
     write_file("taken", "")

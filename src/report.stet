@@ -10,7 +10,7 @@ pub fn report(yarn: Yarn, turn: Turn, ranked: [Finding]) -> Text {
   "{describe_yarn(yarn, turn)}\n{findings_table(ranked)}\n{legend}\n\n{verdict(ranked[0])}\n"
 }
 
-fn describe_yarn(yarn: Yarn, turn: Turn) -> Text {
+pub fn describe_yarn(yarn: Yarn, turn: Turn) -> Text {
   runs = yarn.runs.map(run => "{run.stitches} {run.name}").join(", ")
   "Yarn: {runs} ({stitches(yarn.sequence.size)})\nEach turn uses {stitches(turn)} of it.\n"
 }
