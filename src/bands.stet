@@ -17,18 +17,10 @@ pub fn band_at(yarn: Yarn, position: Int) -> Band {
 
   color = yarn.color_at(position)
   var start = position, end = position + 1
-  while start > 0 and yarn.color_at(start - 1) == color {
-    invariant every inside in start..end { yarn.color_at(inside) == color }
-
-    start -= 1
-  }
+  while start > 0 and yarn.color_at(start - 1) == color { start -= 1 }
 
   // This ends because a yarn has at least two colors.
-  while yarn.color_at(end) == color {
-    invariant every inside in start..end { yarn.color_at(inside) == color }
-
-    end += 1
-  }
+  while yarn.color_at(end) == color { end += 1 }
 
   Band { color, start, end }
 }

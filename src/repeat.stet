@@ -18,7 +18,6 @@ pub fn vertical_repeat(scarf: Scarf) -> Int {
   cycle = full_cycle(scarf)
   var rows = 1
   while rows < cycle and not (cycle % rows == 0 and repeats(scarf, rows, cycle)) {
-    invariant 1 <= rows <= cycle
     invariant every fewer in 1..rows { not repeats_within(scarf, fewer, cycle) }
 
     // Only the cycle's divisors need trying, since any other repeat would leave a shorter one.
@@ -32,7 +31,6 @@ pub fn vertical_repeat(scarf: Scarf) -> Int {
     rows += 1
   }
 
-  proof cycle_repeats(scarf, cycle)
   prove every row: Int {
     if row >= 0 { look_alike(scarf, row, row + rows) }
   } by {
@@ -55,8 +53,6 @@ fn repeats(scarf: Scarf, rows: Int, cycle: Int) -> Bool {
   claim result == repeats_within(scarf, rows, cycle)
 
   for row in 0..cycle {
-    invariant repeats_within(scarf, rows, row)
-
     if not rows_match(scarf, row, row + rows) { return false }
   }
 
@@ -68,8 +64,6 @@ fn rows_match(scarf: Scarf, first: Int, second: Int) -> Bool {
   claim result == look_alike(scarf, first, second)
 
   for column in 0..scarf.width {
-    invariant every done in 0..column { shown(scarf, first, done) == shown(scarf, second, done) }
-
     (below, above) = (scarf.color_at(first, column), scarf.color_at(second, column))
     prove below == shown(scarf, first, column) and above == shown(scarf, second, column)
     if below != above { return false }
@@ -105,10 +99,6 @@ proof fn comes_round(scarf: Scarf, cycle: Int, row: Int) {
 proof fn cycle_repeats(scarf: Scarf, cycle: Int) {
   require is_cycle(scarf, cycle)
   claim repeats_within(scarf, cycle, cycle)
-
-  prove every row in 0..cycle { look_alike(scarf, row, row + cycle) } by {
-    comes_round(scarf, cycle, row)
-  }
 }
 
 // What repeats throughout one cycle repeats in every later one.

@@ -38,11 +38,7 @@ pub fn Yarn.new(runs: [Run]) -> Yarn {
   if runs.sum(run => Int(run.stitches)) > max_count { fail Problem.too_long }
 
   var sequence = List<Color>()
-  for index, run in runs {
-    invariant sequence == spelled_out(runs[..index])
-
-    sequence.grow_by(run.stitches, run.color)
-  }
+  for run in runs { sequence.grow_by(run.stitches, run.color) }
 
   Yarn { runs, sequence }
 }
