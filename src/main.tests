@@ -72,6 +72,14 @@ test "it fails if it can't save" with scenarios {
   })
 }
 
+test "a bad option is explained" with scenarios {
+  with_tool(() => {
+    expect run_command("red:6 blue:6") == refusal("--widths is needed (see --help)")
+    expect run_command("red:6 blue:6 -w 9 --turn -1")
+      == refusal("--turn must be 0 to 1000000 (see --help)")
+  })
+}
+
 test "a mistake in the yarn is explained" with scenarios {
   with_tool(() => {
     expect run_command("-w 9 red:6 blue")
