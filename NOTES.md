@@ -7,6 +7,11 @@
 - **What is "the same set of trial errors"?** The errors are placed along the yarn, and every width
   is worked from the start of the same uneven yarns. A wider scarf gets further along each of them,
   so it meets more errors in a row, as it would in real life.
+- **Should the best width be the most forgiving or the best looking?** It's the most forgiving, so
+  flat diamonds can rank above taller ones.
+- **Should a sequence that nearly repeats within itself count as two repeats?** It doesn't. For
+  `red:6 blue:6 red:6 blue:7`, the pattern is judged on all 25 stitches, so some widths that would
+  look like rough diamonds are called speckle or zigzag.
 
 ## Rules that always hold
 
@@ -19,3 +24,29 @@
 5. If I make no mistakes, every checkpoint matches my work. If I'm a stitch off, it tells me which
    way.
 6. A width is only called diamonds if its colors really move sideways in unbroken diagonals.
+
+## Other rules
+
+- Row 1 starts on the first stitch entered, and a turn follows each row. The foundation chain isn't
+  counted. To start partway through a color, split it, as in `red:2 blue:6 red:4`.
+- Neighboring runs of one color are one band, even across the end of the sequence. Colors are the
+  same if their codes are. A yarn needs two different ones, and a name can't stand for two.
+- The pattern is the first of these that fits. A share of stitches has to be met with each color in
+  turn left out as the background.
+  - Stripes, across: half of the stitches are in bands that are at least a row long.
+  - Stripes, upright: the shift is 0.
+  - Speckle: a diamond would be under 12 rows tall, or under a third of the stitches would lie over
+    their own band two rows below.
+  - Stripes, zigzag: the width is at most two thirds of the yarn's repeat.
+  - Diamonds: the rest.
+- There are 100 trial scarves at each of 13 levels of unevenness, from 1% to 100%, with 50 rows
+  judged in each. `--seed` chooses them, and `--rows` doesn't affect them. Tight and loose errors
+  are equally common, and the first band has none.
+- A row stays in pattern if the errors since the row two below leave it the same pattern, moving in
+  the same direction. A width survives a level if 90% of rows do, there and at every lower level.
+- Widths of one kind are ranked by the level survived, then by intact rows, then narrowest first.
+  Speckle isn't tried.
+- Saving replaces files of the same name, and leaves others in the folder alone.
+- A count, a width, a turn, `--rows` and the whole sequence are each at most 1,000,000, which keeps
+  the arithmetic within 64 bits.
+- It exits with 2 for a mistake in the command line, and 1 if it can't save.
