@@ -12,6 +12,9 @@
 - **Should a sequence that nearly repeats within itself count as two repeats?** It doesn't. For
   `red:6 blue:6 red:6 blue:7`, the pattern is judged on all 25 stitches, so some widths that would
   look like rough diamonds are called speckle or zigzag.
+- **What should a checkpoint say for two colors that swap at every stitch, as in `red:1 blue:1`?**
+  A stitch tight and a stitch loose are then the same place in the yarn, so nothing can tell them
+  apart, as rule 5 asks. The sheet shows that you're off, and says that either correction works.
 
 ## Rules that always hold
 
@@ -46,6 +49,9 @@
   the same direction. A width survives a level if 90% of rows do, there and at every lower level.
 - Widths of one kind are ranked by the level survived, then by intact rows, then narrowest first.
   Speckle isn't tried.
+- A checkpoint gives a color and a count, and the color before it if the sequence has that color
+  more than once. Where tight and loose have the same color and count, each names the nearest
+  earlier stitch that differs instead, as in `blue 1 of 1 with white 2 back`.
 - Saving replaces files of the same name, and leaves others in the folder alone.
 - A count, a width, a turn, `--rows` and the whole sequence are each at most 1,000,000, which keeps
   the arithmetic within 64 bits.

@@ -2,7 +2,7 @@
 import colors { Color }
 import unicode
 import ./bands { repeating_bands }
-import ./checkpoints { Reading, checkpoint }
+import ./checkpoints { Clue, Reading, checkpoint }
 import ./report { describe_yarn }
 import ./scarf { Scarf }
 import ./yarn { Count, Yarn }
@@ -15,11 +15,24 @@ const instructions = """
   If you're past it, you're working loose and using too much: tighten up.
   """
 
+const clue_note = """
+  Where tight and loose give the same count, look further. "With red 2 back" means that the stitch
+  two before your last one is red, again counting any that went into a turn.
+  """
+
+const alternating_note = """
+  These two colors swap at every stitch, so a stitch tight looks just like a stitch loose. Using
+  a stitch more of yarn or a stitch less will both put you back on track.
+  """
+
 pub fn checkpoint_sheet(scarf: Scarf, rows: Count) -> Text {
   labels = Labels(scarf.yarn)
   var lines: List<List<Text>> = [["row", "on track", "a stitch tight", "a stitch loose"]]
+  var has_far_clue = false, is_alternating = false
   for row in 0..rows {
     found = checkpoint(scarf, row)
+    if found.loose.clue is some(clue) and clue.stitches_back > 1 { has_far_clue = true }
+    if found.tight == found.loose { is_alternating = true }
     lines.push([
       "{row + 1}",
       labels.describe(found.on_track),
@@ -29,7 +42,10 @@ pub fn checkpoint_sheet(scarf: Scarf, rows: Count) -> Text {
   }
 
   heading = "Checkpoints for a width of {scarf.width}\n{describe_yarn(scarf.yarn, scarf.turn)}"
-  "{heading}\n{instructions}\n\n{unicode.format_table(lines, [:right])}"
+  var advice = "{instructions}\n"
+  if has_far_clue { advice += "\n{clue_note}\n" }
+  if is_alternating { advice += "\n{alternating_note}\n" }
+  "{heading}\n{advice}\n{unicode.format_table(lines, [:right])}"
 }
 
 // Each color's name and number of bands, by its code.
@@ -47,9 +63,16 @@ fn Labels.name(self, color: Color) -> Text { @names[color.rgba] }
 // A color that comes up more than once in the sequence is told apart by the one before it.
 fn Labels.describe(self, reading: Reading) -> Text {
   count = "{@name(reading.color)} {reading.number} of {reading.band_length}"
-  if @band_counts[reading.color.rgba] > 1 and reading.follows is some(previous) {
+  if reading.clue is some(clue) {
+    "{count} {@describe_clue(clue)}"
+  } else if @band_counts[reading.color.rgba] > 1 and reading.follows is some(previous) {
     "{count} after {@name(previous)}"
   } else {
     count
   }
+}
+
+fn Labels.describe_clue(self, clue: Clue) -> Text {
+  name = clue.color.map(color => @name(color)) else "no stitch"
+  if clue.stitches_back == 1 { "after {name}" } else { "with {name} {clue.stitches_back} back" }
 }

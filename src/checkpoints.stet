@@ -5,7 +5,16 @@ import ./scarf { Scarf }
 import ./yarn { Yarn }
 
 // A stitch as the crocheter can count it, such as the third of six reds that follow blue.
-pub data Reading { color: Color, number: Int, band_length: Int, follows: Color? }
+pub data Reading {
+  color: Color,
+  number: Int,
+  band_length: Int,
+  follows: Color?,
+  clue: Clue? = none,  // Only where the count can't tell tight from loose.
+}
+
+// The color of an earlier stitch, which is none if that would come before the yarn's first.
+pub data Clue { stitches_back: Int, color: Color? }
 
 pub data Checkpoint {
   on_track: Reading,
@@ -25,11 +34,19 @@ pub fn checkpoint(scarf: Scarf, row: Int) -> Checkpoint {
   }
 
   position = scarf.position(row, scarf.last_column(row))
-  Checkpoint {
-    on_track: reading(scarf.yarn, position),
-    tight: if position > 0 { reading(scarf.yarn, position - 1) } else { none },
-    loose: reading(scarf.yarn, position + 1),
+  on_track = reading(scarf.yarn, position)
+  var loose = reading(scarf.yarn, position + 1)
+  if position == 0 { return Checkpoint { on_track, tight: none, loose } }
+
+  var tight = reading(scarf.yarn, position - 1)
+  if tight.color == loose.color
+      and tight.number == loose.number
+      and nearest_difference(scarf.yarn, position - 1, position + 1) is some(stitches_back) {
+    tight.clue = clue(scarf.yarn, position - 1, stitches_back)
+    loose.clue = clue(scarf.yarn, position + 1, stitches_back)
   }
+
+  Checkpoint { on_track, tight, loose }
 }
 
 spec fn counts_alike(a: Reading, b: Reading) -> Bool { a.color == b.color and a.number == b.number }
@@ -44,4 +61,21 @@ fn reading(yarn: Yarn, position: Int) -> Reading {
     band_length: band.length(),
     follows: if band.start > 0 { yarn.color_at(band.start - 1) } else { none },
   }
+}
+
+// Returns how far back from two stitches the work first looks different. If it doesn't within a
+// whole sequence, the two are at the same place in the colors' repeat.
+fn nearest_difference(yarn: Yarn, first: Int, second: Int) -> Int? {
+  for stitches_back in 0..yarn.sequence.size {
+    if clue(yarn, first, stitches_back) != clue(yarn, second, stitches_back) {
+      return stitches_back
+    }
+  }
+
+  none
+}
+
+fn clue(yarn: Yarn, position: Int, stitches_back: Int) -> Clue {
+  earlier = position - stitches_back
+  Clue { stitches_back, color: if earlier >= 0 { yarn.color_at(earlier) } else { none } }
 }

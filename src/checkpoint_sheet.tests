@@ -1,0 +1,110 @@
+import ./helpers { Dye, Sample, SmallTurn, Width, yarn_of }
+import ./scarf { Turn }
+
+// Returns the table's lines, each as its row number and its readings: on track, tight and loose.
+fn table_of(sheet: Str) -> List<List<Text>> {
+  (_, some(table)) = sheet.cut_text("a stitch loose\n") else panic("the sheet has no table")
+  table.lines().map(line => {
+    line.split_text("  ").filter(cell => not cell.is_blank()).map(cell => "{cell.trim()}")
+  })
+}
+
+fn sheet_of(colors: Str, width: Count, turn: Turn, rows: Count) -> Text {
+  dyed = yarn_of(colors)
+  checkpoint_sheet(Scarf { yarn: dyed, width, turn }, rows)
+}
+
+fn first_tight_and_loose(colors: Str, width: Count) -> (Text, Text) {
+  line = table_of(sheet_of(colors, width, 1, 1))[0]
+  (line[2], line[3])
+}
+
+test first_tight_and_loose {
+  "white:4 red:1 blue:1 red:1 blue:1", 7 =>
+    ("blue 1 of 1 with white 2 back", "blue 1 of 1 with blue 2 back")
+  "white:4 red:1 blue:1 red:1 blue:1", 6 => ("red 1 of 1 after white", "red 1 of 1 after blue")
+  "red:1 blue:1 red:1 blue:1 white:4", 3 =>
+    ("blue 1 of 1 with no stitch 2 back", "blue 1 of 1 with blue 2 back")
+  "blue:1 red:1 blue:2", 2               => ("blue 1 of 1 after no stitch", "blue 1 of 3 after red")
+  "red:1 blue:2", 1                      => ("-", "blue 1 of 2")
+}
+
+test "a note is only there if the table needs it" {
+  (colors, has_clue_note, has_alternating_note) = each(
+    ("white:4 red:1 blue:1 red:1 blue:1", true, false),
+    ("white:5 red:1 blue:1 red:1", false, false),
+    ("red:1 blue:1", false, true),
+  )
+  sheet = sheet_of(colors, 7, 1, 4)
+  expect sheet.contains(clue_note) == has_clue_note
+  expect sheet.contains(alternating_note) == has_alternating_note
+}
+
+fn name_back(made: [Dye], stitches: Int) -> Str {
+  made.get(made.size - 1 - stitches)?.name else "none"
+}
+
+// Reads a cell as the crocheter would. She can only see the stitches that she has made, so how long
+// the color will last is no help to her.
+fn is_what_she_sees(cell: Str, made: [Dye]) -> Bool {
+  bands = made.chunks_by(dye => dye)
+  count = bands[bands.size - 1].size
+  plain = cell.replace("no stitch", "none")
+  words = plain.words().list()
+  [name, number, "of", _, ..] = words else return false
+  name == name_back(made, 0) and number == "{count}" and match words[4..] {
+    [] => true
+    ["after", earlier] => earlier == name_back(made, count)
+    ["with", earlier, back, "back"] =>
+      earlier == name_back(made, back.to_int() else panic("{cell}"))
+    else => panic("{cell}")
+  }
+}
+
+fn expect_only_the_right_column_fits(sample: Sample, width: Count, turn: Turn) {
+  dyed = sample.yarn()
+  sheet = checkpoint_sheet(Scarf { yarn: dyed, width, turn }, 10)
+  strand = sample.unwound(10 * (width + turn) + 40)
+  is_alternating = strand[2..] == strand[..strand.size - 2]
+  table = table_of(sheet)
+  expect table.map(line => line[0]) == List.filled_by(10, row => "{row + 1}")
+  for row, line in table {
+    for (column, drift) in [(1, 0), (2, -1), (3, 1)] {
+      used = row * (width + turn) + width + drift
+      if used == 0 { continue }
+      fitting = [1, 2, 3].filter(other => is_what_she_sees(line[other], strand[..used]))
+      if is_alternating and fitting == [2, 3] and drift != 0 {
+        expect sheet.contains(alternating_note)
+      } else {
+        expect fitting == [column]
+      }
+    }
+  }
+}
+
+test "the sheet tells her whether she's on track, tight or loose" (
+  sample: Sample,
+  width: Width,
+  turn: SmallTurn,
+) {
+  expect_only_the_right_column_fits(sample, width, turn)
+}
+
+// Generated yarns seldom have several lone stitches in a row.
+test "it does so for every short yarn of lone stitches" {
+  ends: List<List<Dye>> = [[]]
+    + Dye.all.map(dye => [dye])
+    + Dye.all.flat_map(first => Dye.all.map(second => [first, second]))
+  for before in ends {
+    for after in ends {
+      sample = Sample {
+        before: before.map(dye => (dye, 1)),
+        red: 1,
+        white: 1,
+        after: after.map(dye => (dye, 1)),
+      }
+
+      expect_only_the_right_column_fits(sample, 1, 0)
+    }
+  }
+}
