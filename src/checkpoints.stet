@@ -24,13 +24,34 @@ pub data Checkpoint {
 
 pub fn checkpoint(scarf: Scarf, row: Int) -> Checkpoint {
   require row >= 0
-  claim result.on_track.color == scarf.color_at(row, scarf.last_column(row))
 
-  // Drift never looks like being on track, and the two kinds only look alike around a lone stitch.
+  // Where the row's last stitch should be in the yarn, after the earlier rows and their turns.
+  spec planned = row * (scarf.width + scarf.turn) + scarf.width - 1
+  claim result.on_track.color == scarf.color_at(row, scarf.last_column(row))
+  claim describes(result.on_track, scarf.yarn, planned)
+  claim describes(result.loose, scarf.yarn, planned + 1)
+  claim if result.tight is some(tight) {
+    describes(tight, scarf.yarn, planned - 1)
+  } else {
+    planned == 0
+  }
+
+  // Drift never looks like being on track, and the two kinds only count alike around a lone stitch.
   claim not counts_alike(result.loose, result.on_track)
   claim if result.tight is some(tight) {
     not counts_alike(tight, result.on_track)
       and (result.on_track.band_length == 1 or not counts_alike(tight, result.loose))
+  }
+
+  // She's never told that she's on track if she isn't, or that she isn't if she is.
+  claim not fits(result.on_track, scarf.yarn, planned - 1)
+    and not fits(result.on_track, scarf.yarn, planned + 1)
+  claim not fits(result.loose, scarf.yarn, planned)
+  claim if result.tight is some(tight) { not fits(tight, scarf.yarn, planned) }
+
+  // She's never told to correct the wrong way, unless both ways come to the same thing.
+  claim if result.tight is some(tight) and not alternates(scarf.yarn) {
+    not fits(tight, scarf.yarn, planned + 1) and not fits(result.loose, scarf.yarn, planned - 1)
   }
 
   position = scarf.position(row, scarf.last_column(row))
@@ -39,11 +60,14 @@ pub fn checkpoint(scarf: Scarf, row: Int) -> Checkpoint {
   if position == 0 { return Checkpoint { on_track, tight: none, loose } }
 
   var tight = reading(scarf.yarn, position - 1)
-  if tight.color == loose.color
-      and tight.number == loose.number
-      and nearest_difference(scarf.yarn, position - 1, position + 1) is some(stitches_back) {
-    tight.clue = clue(scarf.yarn, position - 1, stitches_back)
-    loose.clue = clue(scarf.yarn, position + 1, stitches_back)
+  if tight.color == loose.color and tight.number == loose.number {
+    prove on_track.band_length == 1
+    if nearest_difference(scarf.yarn, position - 1, position + 1) is some(stitches_back) {
+      tight.clue = clue(scarf.yarn, position - 1, stitches_back)
+      loose.clue = clue(scarf.yarn, position + 1, stitches_back)
+    } else {
+      proof alternates_throughout(scarf.yarn, position - 1)
+    }
   }
 
   Checkpoint { on_track, tight, loose }
@@ -51,8 +75,43 @@ pub fn checkpoint(scarf: Scarf, row: Int) -> Checkpoint {
 
 spec fn counts_alike(a: Reading, b: Reading) -> Bool { a.color == b.color and a.number == b.number }
 
+// The color of a stitch in the endless yarn, or none if that would come before its first.
+spec fn made(yarn: Yarn, position: Int) -> Color? {
+  if position >= 0 { yarn.sequence[position % yarn.sequence.size] } else { none }
+}
+
+// Whether the reading agrees with what she can see, if her last stitch is at this position.
+spec fn fits(reading: Reading, yarn: Yarn, last: Int) -> Bool {
+  first = last + 1 - reading.number
+  reading.number >= 1
+    and (every position in first..=last { made(yarn, position) == reading.color })
+    and made(yarn, first - 1) != reading.color
+    and if reading.clue is some(clue) {
+      clue.stitches_back >= 0 and made(yarn, last - clue.stitches_back) == clue.color
+    } else {
+      true
+    }
+}
+
+// Whether it's also right about the color before, and about how long this one lasts.
+spec fn describes(reading: Reading, yarn: Yarn, last: Int) -> Bool {
+  first = last + 1 - reading.number
+  end = first + reading.band_length
+  fits(reading, yarn, last)
+    and reading.follows == made(yarn, first - 1)
+    and last < end
+    and (every position in last..end { made(yarn, position) == reading.color })
+    and made(yarn, end) != reading.color
+}
+
+// Whether the yarn is two colors that swap at every stitch.
+spec fn alternates(yarn: Yarn) -> Bool {
+  every position in 0..yarn.sequence.size { made(yarn, position) == made(yarn, position + 2) }
+}
+
 fn reading(yarn: Yarn, position: Int) -> Reading {
   require position >= 0
+  claim describes(result, yarn, position) and result.clue is none
 
   band = band_at(yarn, position)
   Reading {
@@ -66,6 +125,12 @@ fn reading(yarn: Yarn, position: Int) -> Reading {
 // Returns how far back from two stitches the work first looks different. If it doesn't within a
 // whole sequence, the two are at the same place in the colors' repeat.
 fn nearest_difference(yarn: Yarn, first: Int, second: Int) -> Int? {
+  claim if result is some(back) {
+    back >= 0 and made(yarn, first - back) != made(yarn, second - back)
+  } else {
+    every back in 0..yarn.sequence.size { made(yarn, first - back) == made(yarn, second - back) }
+  }
+
   for stitches_back in 0..yarn.sequence.size {
     if clue(yarn, first, stitches_back) != clue(yarn, second, stitches_back) {
       return stitches_back
@@ -78,4 +143,28 @@ fn nearest_difference(yarn: Yarn, first: Int, second: Int) -> Int? {
 fn clue(yarn: Yarn, position: Int, stitches_back: Int) -> Clue {
   earlier = position - stitches_back
   Clue { stitches_back, color: if earlier >= 0 { yarn.color_at(earlier) } else { none } }
+}
+
+// Colors that alternate for a whole sequence do so in every other one too.
+proof fn alternates_throughout(yarn: Yarn, last: Int) {
+  require last >= 0
+  require every back in 0..yarn.sequence.size {
+    made(yarn, last - back) == made(yarn, last + 2 - back)
+  }
+
+  claim alternates(yarn)
+
+  size = yarn.sequence.size
+  prove last >= size - 1 by {
+    if last < size - 1 {
+      prove made(yarn, last - (last + 1)) == made(yarn, last + 2 - (last + 1))
+    }
+  }
+
+  prove every position in 0..size { made(yarn, position) == made(yarn, position + 2) } by {
+    back = (last - position) % size
+    prove made(yarn, last - back) == made(yarn, last + 2 - back)
+    prove (last - back) % size == position % size
+    prove (last + 2 - back) % size == (position + 2) % size
+  }
 }
