@@ -1,12 +1,10 @@
-import ./helpers { Dye, Sample, SmallTurn, Width, yarn_of }
+import ./helpers { Dye, Sample, SmallTurn, Width, read_table, yarn_of }
 import ./scarf { Turn }
 
 // Returns the table's lines, each as its row number and its readings: on track, tight and loose.
 fn table_of(sheet: Str) -> List<List<Text>> {
   (_, some(table)) = sheet.cut_text("a stitch loose\n") else panic("the sheet has no table")
-  table.lines().map(line => {
-    line.split_text("  ").filter(cell => not cell.is_blank()).map(cell => "{cell.trim()}")
-  })
+  read_table(table)
 }
 
 fn sheet_of(colors: Str, width: Count, turn: Turn, rows: Count) -> Text {

@@ -22,6 +22,13 @@ pub fn Sample.runs(self) -> List<(Dye, Length)> {
   @before + [(:red, @red), (:white, @white)] + @after
 }
 
+pub fn Sample.size(self) -> Int { @runs().sum(((_, stitches)) => stitches) }
+
+// Returns the yarn as it's typed on the command line.
+pub fn Sample.typed(self) -> Text {
+  @runs().map(((dye, stitches)) => "{dye.name}:{stitches}").join(" ")
+}
+
 pub fn Sample.yarn(self) -> Yarn {
   Yarn(@runs().map(((dye, stitches)) => Run { name: dye.name, color: dye.color, stitches }))
 }
@@ -57,6 +64,22 @@ pub fn crochet(strand: [Dye], width: Int, turn: Int, rows: Int) -> List<List<Col
   }
 
   chart
+}
+
+// Returns the first shift at which a long scarf matches itself.
+pub fn plain_repeat(sample: Sample, width: Int, turn: Int) -> Int {
+  height = 4 * sample.size()
+  chart = crochet(sample.unwound(height * (width + turn)), width, turn, height)
+  var shift = 1
+  while chart[shift..] != chart[..height - shift] { shift += 1 }
+  shift
+}
+
+// Splits a printed table into cells, which have at least two spaces between them.
+pub fn read_table(table: Str) -> List<List<Text>> {
+  table.lines().map(line => {
+    line.split_text("  ").filter(cell => not cell.is_blank()).map(cell => "{cell.trim()}")
+  })
 }
 
 // Reads a swatch back into a chart, from a fully lit pixel in each stitch of 10 by 10.

@@ -31,6 +31,21 @@ Options is cli.Cli {
 }
 
 fn run(options: Options) {
+  // What's printed and saved is worked out for the scarf and the trials that she asked for.
+  claim before Trials.new(_, seed) { seed == options.seed }
+  claim before survey(surveyed, widths, turn, used) {
+    widths == options.widths and turn == options.turn and used == Trials(surveyed, options.seed)
+  }
+
+  claim before report(reported, turn, ranked) {
+    turn == options.turn
+      and any survey(surveyed, _, _, _) returned found { surveyed == reported and found == ranked }
+  }
+
+  claim before save_width(_, scarf, used, _) {
+    scarf.turn == options.turn and used == Trials(scarf.yarn, options.seed)
+  }
+
   dyed = Yarn(entry.read_runs(options.colors))
   trials = Trials(dyed, options.seed)
   findings = survey(dyed, options.widths, options.turn, trials)

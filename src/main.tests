@@ -1,6 +1,6 @@
 // These tests run the real main on a simulated machine.
 import server/scenarios { CommandResult, read_file_bytes, run_command, write_file }
-import ./helpers { Sample, crochet, read_swatch }
+import ./helpers { Sample, SmallTurn, Width, crochet, plain_repeat, read_swatch, read_table }
 
 fn with_tool(scene: fn()) { scenarios.run(main, autostart: false, scene) }
 
@@ -14,6 +14,33 @@ test "it ranks the widths" with scenarios {
   with_tool(() => {
     result = run_command("navy:12 wheat:6 firebrick:12 --widths 26-32")
     expect (result.exit_code, result.stdout.bytes, result.stderr) == (0, sample_report, "")
+  })
+}
+
+// Runs the command, and returns the cells that it prints for each width.
+fn printed_findings(command: Str) -> List<List<Text>> {
+  (_, some(rest)) = run_command(command).stdout.cut_text("intact\n") else panic("no table")
+  read_table(rest.cut_text("\n\n").0)
+}
+
+test "the printed repeat is that of the scarf, with the turn that was asked for" (
+  sample: Sample,
+  width: Width,
+  turn: SmallTurn,
+) with scenarios {
+  with_tool(() => {
+    cells = printed_findings("{sample.typed()} -w {width} --turn {turn}")[0]
+    expect (cells[0], cells[3]) == ("{width}", "{plain_repeat(sample, width, turn)}")
+  })
+}
+
+test "each turn gives its own repeat" with scenarios {
+  with_tool(() => {
+    repeats = [0, 1, 2, 3].map(turn => {
+      printed_findings("red:6 white:5 blue:7 -w 15 --turn {turn}")[0][3]
+    })
+
+    expect repeats == ["6", "18", "18", "2"]
   })
 }
 

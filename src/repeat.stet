@@ -2,18 +2,21 @@
 //
 // It can be shorter than the time that the yarn takes to come round. A sequence may repeat within
 // itself or read the same both ways, and the stitches that differ may all be hidden in turns.
-import colors { Color }
-import ./scarf { Scarf }
+import ./scarf { Scarf, shown }
+
+// Whether the scarf repeats after this many rows, however long it gets, and after no fewer.
+pub spec fn is_exact_repeat(scarf: Scarf, rows: Int) -> Bool {
+  rows >= 1
+    and (every row: Int {
+      if row >= 0 { look_alike(scarf, row, row + rows) }
+    })
+    and every fewer in 1..rows {
+      any row in 0..2 * scarf.yarn.sequence.size { not look_alike(scarf, row, row + fewer) }
+    }
+}
 
 pub fn vertical_repeat(scarf: Scarf) -> Int {
-  claim result >= 1
-  claim every row: Int {
-    if row >= 0 { look_alike(scarf, row, row + result) }
-  }
-
-  claim every fewer in 1..result {
-    any row in 0..2 * scarf.yarn.sequence.size { not look_alike(scarf, row, row + fewer) }
-  }
+  claim is_exact_repeat(scarf, result)
 
   cycle = full_cycle(scarf)
   var rows = 1
@@ -70,13 +73,6 @@ fn rows_match(scarf: Scarf, first: Int, second: Int) -> Bool {
   }
 
   true
-}
-
-// The color of a stitch in an endless scarf.
-spec fn shown(scarf: Scarf, row: Int, column: Int) -> Color {
-  worked = if row % 2 == 0 { column } else { scarf.width - 1 - column }
-  position = row * (scarf.width + scarf.turn) + worked
-  scarf.yarn.sequence[position.floor_mod(scarf.yarn.sequence.size)]
 }
 
 spec fn look_alike(scarf: Scarf, first: Int, second: Int) -> Bool {

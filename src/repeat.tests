@@ -1,4 +1,4 @@
-import ./helpers { Sample, SmallTurn, Width, crochet, yarn_of }
+import ./helpers { Sample, SmallTurn, Width, plain_repeat, yarn_of }
 import ./scarf { Turn }
 import ./yarn { Count }
 
@@ -23,9 +23,5 @@ test "it's the first shift at which a long scarf matches itself" (
   turn: SmallTurn,
 ) {
   dyed = sample.yarn()
-  height = 4 * dyed.sequence.size
-  chart = crochet(sample.unwound(height * (width + turn)), width, turn, height)
-  var shift = 1
-  while chart[shift..] != chart[..height - shift] { shift += 1 }
-  expect vertical_repeat(Scarf { yarn: dyed, width, turn }) == shift
+  expect vertical_repeat(Scarf { yarn: dyed, width, turn }) == plain_repeat(sample, width, turn)
 }

@@ -40,9 +40,17 @@ pub proof fn turns_at_the_edge(scarf: Scarf, row: Int) {
   claim scarf.position(row + 1, edge) == scarf.position(row, edge) + scarf.turn + 1
 }
 
+// The color of a stitch in an endless scarf.
+pub spec fn shown(scarf: Scarf, row: Int, column: Int) -> Color {
+  worked = if row % 2 == 0 { column } else { scarf.width - 1 - column }
+  position = row * (scarf.width + scarf.turn) + worked
+  scarf.yarn.sequence[position.floor_mod(scarf.yarn.sequence.size)]
+}
+
 pub fn Scarf.color_at(self, row: Int, column: Int) -> Color {
   require row >= 0, 0 <= column < @width
   claim result == @yarn.sequence[@position(row, column) % @yarn.sequence.size]
+  claim result == shown(self, row, column)
 
   @yarn.color_at(@position(row, column))
 }

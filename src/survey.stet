@@ -1,6 +1,6 @@
 // Tries a yarn at each width, and ranks the results.
 import ./pattern { Classifier, Pattern }
-import ./repeat { vertical_repeat }
+import ./repeat { is_exact_repeat, vertical_repeat }
 import ./scarf { Scarf, Turn }
 import ./tension { Tolerance, tolerance }
 import ./trials { Trials }
@@ -26,6 +26,10 @@ pub fn survey(yarn: Yarn, widths: Widths, turn: Turn, trials: Trials) -> List<Fi
     finding == examine(Scarf { yarn, width: finding.width, turn }, Classifier(yarn), trials)
   }
 
+  claim every finding in result {
+    is_true_of(finding, Scarf { yarn, width: finding.width, turn })
+  }
+
   claim every lower in 0..result.size {
     every higher in 0..lower { not is_better(result[lower], result[higher]) }
   }
@@ -38,8 +42,17 @@ pub fn survey(yarn: Yarn, widths: Widths, turn: Turn, trials: Trials) -> List<Fi
   findings.sorted_by(finding => rank_key(finding))
 }
 
+spec fn is_true_of(finding: Finding, scarf: Scarf) -> Bool {
+  is_exact_repeat(scarf, finding.repeat)
+}
+
 fn examine(scarf: Scarf, classifier: Classifier, trials: Trials) -> Finding {
-  claim result.width == scarf.width
+  claim result.width == scarf.width and is_true_of(result, scarf)
+  claim if result.tolerance is some(measured) {
+    result.pattern is not :speckle and measured == tolerance(scarf, classifier, trials)
+  } else {
+    result.pattern is :speckle
+  }
 
   shift = classifier.shift(scarf)
   pattern = classifier.classify(scarf.width, shift)
@@ -66,6 +79,7 @@ spec fn is_better(a: Finding, b: Finding) -> Bool {
     return a.pattern.kind is :diamonds or b.pattern.kind is :speckle
   }
 
+  if a.tolerance == b.tolerance { return a.width < b.width }
   ours = a.tolerance else return false
   theirs = b.tolerance else return false
   ours.survives > theirs.survives
