@@ -1,4 +1,5 @@
 import ./helpers { Sample, SmallTurn, Width, crochet, yarn_of }
+import ./model { PlainYarn }
 import ./yarn { Count }
 
 fn look(colors: Str, width: Count) -> (Pattern, Int) {
@@ -22,6 +23,56 @@ test look {
   "red:12 white:10 blue:14", 32      => (:diamonds, -6)
   "red:12 white:10 blue:14", 31      => (:speckle, -8)
   "red:3 white:3 blue:3 green:3", 12 => (:diamonds, 2)
+}
+
+fn pattern_at(colors: Str, width: Int, shift: Int) -> Pattern {
+  Classifier(yarn_of(colors)).classify(width, shift)
+}
+
+// Each limit in NOTES.md is tried exactly on it, and just past it.
+test pattern_at {
+  // The bands are just a row long, and then a stitch shorter.
+  "red:10 blue:10", 10, 0                    => :across
+  "red:10 blue:10", 11, 0                    => :upright
+
+  // Leaving out red, 100 of 200 stitches are in bands that fill a row, and then 100 of 201.
+  "red:100 white:100 blue:50 tan:50", 100, 0 => :across
+  "red:100 white:100 blue:50 tan:51", 100, 0 => :upright
+
+  // The smallest shift isn't upright.
+  "red:6 blue:7", 13, 1                      => :diamonds
+  "red:6 blue:7", 13, -1                     => :diamonds
+
+  // A diamond is 12 rows tall, and then 11.98.
+  "red:300 blue:300", 600, 100               => :diamonds
+  "red:300 blue:300", 600, -100              => :diamonds
+  "red:300 blue:299", 600, 100               => :speckle
+  "red:300 blue:299", 600, -100              => :speckle
+
+  // 33 of 99 red stitches lie over their own band, and then 33 of 100.
+  "white:900 red:99", 999, 66                => :diamonds
+  "white:900 red:99", 999, -66               => :diamonds
+  "white:900 red:100", 999, 67               => :speckle
+  "white:900 red:100", 999, -67              => :speckle
+
+  // The width is 200 of a repeat's 300 stitches, and then of 299.
+  "red:150 blue:150", 200, 2                 => :zigzag
+  "red:150 blue:149", 200, 2                 => :diamonds
+}
+
+test "every width and shift gets the pattern that the rules give" (sample: Sample) {
+  (classifier, model) = (Classifier(sample.yarn()), PlainYarn(sample))
+  for width in 1..=40 {
+    for shift in -10..=10 {
+      expect classifier.classify(width, shift) == model.pattern(width, shift)
+    }
+  }
+}
+
+test "the shift is the shortest move" (sample: Sample, width: Width, turn: SmallTurn) {
+  dyed = sample.yarn()
+  expect Classifier(dyed).shift(Scarf { yarn: dyed, width, turn })
+    == PlainYarn(sample).shift(width, turn)
 }
 
 test "flecks on a background are only diamonds if they join up" {
