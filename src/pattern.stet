@@ -5,6 +5,7 @@
 // sideways, one way in the odd rows and the other way in the even ones, and the two sets of
 // diagonals cross in diamonds. If they shift too far, the diagonals break up.
 import ./bands { Band, repeating_bands }
+import ./diagonals { is_shift }
 import ./scarf { Scarf }
 import ./yarn { Yarn }
 
@@ -29,7 +30,11 @@ pub type Classifier {
   max_filled_row: Int,  // The widest row that the bands are long enough to fill.
 }
 
+pub spec fn Classifier.is_for(self, yarn: Yarn) -> Bool { yarn.repeats_every(@period) }
+
 pub fn Classifier.new(yarn: Yarn) -> Classifier {
+  claim result.is_for(yarn)
+
   bands = repeating_bands(yarn)
   period = bands.sum(band => band.length())
 
@@ -49,6 +54,8 @@ pub fn Classifier.new(yarn: Yarn) -> Classifier {
 // Returns how many stitches further into the sequence a row starts than the row two below it. It's
 // negative if the row starts earlier.
 pub fn Classifier.shift(self, scarf: Scarf) -> Int {
+  claim if @is_for(scarf.yarn) { is_shift(scarf, @period, result) }
+
   ahead = 2 * scarf.stride() % @period
   if 2 * ahead > @period { ahead - @period } else { ahead }
 }

@@ -1,4 +1,5 @@
 // Tries a yarn at each width, and ranks the results.
+import ./diagonals { colors_slide, slides_by }
 import ./pattern { Classifier, Pattern }
 import ./repeat { is_exact_repeat, vertical_repeat }
 import ./scarf { Scarf, Turn }
@@ -43,10 +44,11 @@ pub fn survey(yarn: Yarn, widths: Widths, turn: Turn, trials: Trials) -> List<Fi
 }
 
 spec fn is_true_of(finding: Finding, scarf: Scarf) -> Bool {
-  is_exact_repeat(scarf, finding.repeat)
+  is_exact_repeat(scarf, finding.repeat) and slides_by(scarf, finding.shift)
 }
 
 fn examine(scarf: Scarf, classifier: Classifier, trials: Trials) -> Finding {
+  proved require classifier.is_for(scarf.yarn)
   claim result.width == scarf.width and is_true_of(result, scarf)
   claim if result.tolerance is some(measured) {
     result.pattern is not :speckle and measured == tolerance(scarf, classifier, trials)
@@ -55,6 +57,7 @@ fn examine(scarf: Scarf, classifier: Classifier, trials: Trials) -> Finding {
   }
 
   shift = classifier.shift(scarf)
+  proof colors_slide(scarf, classifier.period, shift)
   pattern = classifier.classify(scarf.width, shift)
   Finding {
     width: scarf.width,

@@ -49,3 +49,26 @@ pub fn Yarn.color_at(self, position: Int) -> Color {
 
   @sequence[position % @sequence.size]
 }
+
+// The color of a stitch in a yarn that has no beginning or end.
+pub spec fn Yarn.endless(self, position: Int) -> Color {
+  @sequence[position.floor_mod(@sequence.size)]
+}
+
+// Whether the sequence is its first `period` stitches, a whole number of times over.
+pub spec fn Yarn.repeats_every(self, period: Int) -> Bool {
+  1 <= period <= @sequence.size
+    and @sequence.size % period == 0
+    and every position in 0..@sequence.size { @sequence[position] == @sequence[position % period] }
+}
+
+pub proof fn whole_repeats_apart(yarn: Yarn, period: Int, position: Int, repeats: Int) {
+  require yarn.repeats_every(period)
+  claim yarn.endless(position + repeats * period) == yarn.endless(position)
+
+  size = yarn.sequence.size
+  later = position + repeats * period
+  prove position.floor_mod(size) % period == position.floor_mod(period)
+  prove later.floor_mod(size) % period == later.floor_mod(period)
+  prove later.floor_mod(period) == position.floor_mod(period)
+}
