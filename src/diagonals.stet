@@ -1,7 +1,9 @@
 // What it means for a scarf's colors to move sideways, in terms of the stitches that show. This is
 // only for claims.
+import colors { Color }
+import ./bands { Band }
 import ./scarf { Scarf, shown }
-import ./yarn { whole_repeats_apart }
+import ./yarn { Yarn, whole_repeats_apart }
 
 // Whether two rows use a whole number of the yarn's repeats, and then `shift` stitches more.
 pub spec fn is_shift(scarf: Scarf, period: Int, shift: Int) -> Bool {
@@ -17,6 +19,43 @@ pub spec fn slides_by(scarf: Scarf, shift: Int) -> Bool {
       if row >= 0 and 0 <= from < scarf.width {
         shown(scarf, row + 2, column) == shown(scarf, row, from)
       }
+    }
+  }
+}
+
+// Whether the colors really move, and whichever is taken for the background, another one draws an
+// unbroken diagonal. A stretch of a row that's longer than the shift overlaps itself each time that
+// it slides.
+pub spec fn has_diagonals(scarf: Scarf, shift: Int) -> Bool {
+  slides_by(scarf, shift)
+    and 0 < shift.abs() < scarf.width
+    and changes(scarf)
+    and every background: Color { shows_stretch(scarf, background, shift.abs() + 1) }
+}
+
+// Whether some stitch differs from the one two rows below it.
+spec fn changes(scarf: Scarf) -> Bool {
+  any row in 0..=2 * scarf.yarn.sequence.size {
+    any column in 0..scarf.width { shown(scarf, row + 2, column) != shown(scarf, row, column) }
+  }
+}
+
+// Whether some row has this many stitches of one color side by side, and not of the background.
+spec fn shows_stretch(scarf: Scarf, background: Color, length: Int) -> Bool {
+  any row in 0..=2 * scarf.yarn.sequence.size {
+    any first in 0..=scarf.width - length {
+      shown(scarf, row, first) != background and every column in first..first + length {
+        shown(scarf, row, column) == shown(scarf, row, first)
+      }
+    }
+  }
+}
+
+// Whether, whichever color is taken for the background, another has a band longer than `length`.
+pub spec fn has_long_bands(yarn: Yarn, length: Int) -> Bool {
+  every background: Color {
+    any band: Band {
+      band.is_in(yarn) and band.color != background and band.end - band.start > length
     }
   }
 }
@@ -46,4 +85,94 @@ proof fn stitch_slides(scarf: Scarf, period: Int, shift: Int, row: Int, column: 
   stride = scarf.width + scarf.turn
   worked = if row % 2 == 0 { from } else { scarf.width - 1 - from }
   whole_repeats_apart(scarf.yarn, period, row * stride + worked, (2 * stride - shift) / period)
+}
+
+pub proof fn long_bands_draw_diagonals(scarf: Scarf, period: Int, shift: Int) {
+  require is_shift(scarf, period, shift), 0 < 2 * shift.abs() <= scarf.width
+  require has_long_bands(scarf.yarn, shift.abs())
+  claim has_diagonals(scarf, shift)
+
+  colors_slide(scarf, period, shift)
+  prove every band: Band {
+    if band.is_in(scarf.yarn) and band.end - band.start > shift.abs() { changes(scarf) }
+  } by {
+    band_edge_moves(scarf, period, shift, band)
+  }
+
+  prove any band: Band {
+    band.is_in(scarf.yarn)
+      and band.color != scarf.yarn.sequence[0]
+      and band.end - band.start > shift.abs()
+  }
+
+  prove every background: Color { shows_stretch(scarf, background, shift.abs() + 1) } by {
+    prove every band: Band {
+      if band.is_in(scarf.yarn)
+          and band.color != background
+          and band.end - band.start > shift.abs() {
+        shows_stretch(scarf, background, shift.abs() + 1)
+      }
+    } by {
+      band_shows(scarf, period, shift, band, background)
+    }
+  }
+}
+
+spec data Place { row: Int, column: Int }
+
+// Returns an even row that has this part of the sequence near its start. No part stays hidden in
+// the turns, since the rows' starts creep along the sequence by less than their width.
+spec fn place_of(period: Int, shift: Int, position: Int) -> Place {
+  require period >= 1, shift != 0
+
+  ahead = position.floor_mod(period) - if shift > 0 { 0 } else { period }
+  column = ahead.floor_mod(shift.abs())
+  Place { row: 2 * ((ahead - column) / shift), column }
+}
+
+proof fn comes_into_view(scarf: Scarf, period: Int, shift: Int, position: Int, offset: Int) {
+  require is_shift(scarf, period, shift), shift != 0
+
+  spec place = place_of(period, shift, position)
+  claim 0 <= place.row <= 2 * period and place.row % 2 == 0 and 0 <= place.column < shift.abs()
+  claim shown(scarf, place.row, place.column + offset) == scarf.yarn.endless(position + offset)
+
+  stride = scarf.width + scarf.turn
+  pairs = place.row / 2
+  per_pair = (2 * stride - shift) / period
+  laps = position.floor_div(period) + if shift > 0 { 0 } else { 1 }
+  prove pairs * shift + place.column == position - laps * period
+  prove 2 * stride == shift + per_pair * period
+  prove place.row * stride + place.column == position + (pairs * per_pair - laps) * period
+  whole_repeats_apart(scarf.yarn, period, position + offset, pairs * per_pair - laps)
+}
+
+proof fn band_shows(scarf: Scarf, period: Int, shift: Int, band: Band, background: Color) {
+  require is_shift(scarf, period, shift), 0 < 2 * shift.abs() <= scarf.width
+  require band.is_in(scarf.yarn), band.color != background, band.end - band.start > shift.abs()
+  claim shows_stretch(scarf, background, shift.abs() + 1)
+
+  place = place_of(period, shift, band.start)
+  comes_into_view(scarf, period, shift, band.start, 0)
+  prove shown(scarf, place.row, place.column) == band.color
+  prove every column in place.column..place.column + shift.abs() + 1 {
+    shown(scarf, place.row, column) == band.color
+  } by {
+    comes_into_view(scarf, period, shift, band.start, column - place.column)
+  }
+}
+
+// In some column, the next color takes the band's place two rows up, or the band takes its place.
+proof fn band_edge_moves(scarf: Scarf, period: Int, shift: Int, band: Band) {
+  require is_shift(scarf, period, shift), 0 < shift.abs() <= scarf.width
+  require band.is_in(scarf.yarn), band.end - band.start > shift.abs()
+  claim changes(scarf)
+
+  position = band.end - max(shift, 0)
+  place = place_of(period, shift, position)
+  comes_into_view(scarf, period, shift, position, 0)
+  comes_into_view(scarf, period, shift, position, shift)
+  stitch_slides(scarf, period, shift, place.row, place.column)
+  prove scarf.yarn.endless(band.end - shift.abs()) == band.color
+  prove shown(scarf, place.row + 2, place.column) != shown(scarf, place.row, place.column)
 }

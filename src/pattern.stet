@@ -4,8 +4,9 @@
 // repeats, its colors stack in columns. If they use a little more or less, the colors shift
 // sideways, one way in the odd rows and the other way in the even ones, and the two sets of
 // diagonals cross in diamonds. If they shift too far, the diagonals break up.
+import colors { Color }
 import ./bands { Band, repeating_bands }
-import ./diagonals { is_shift }
+import ./diagonals { has_diagonals, has_long_bands, is_shift, long_bands_draw_diagonals }
 import ./scarf { Scarf }
 import ./yarn { Yarn }
 
@@ -30,7 +31,11 @@ pub type Classifier {
   max_filled_row: Int,  // The widest row that the bands are long enough to fill.
 }
 
-pub spec fn Classifier.is_for(self, yarn: Yarn) -> Bool { yarn.repeats_every(@period) }
+pub spec fn Classifier.is_for(self, yarn: Yarn) -> Bool {
+  yarn.repeats_every(@period)
+    and 3 * @max_shift <= @period
+    and (@max_shift == 0 or has_long_bands(yarn, @max_shift))
+}
 
 pub fn Classifier.new(yarn: Yarn) -> Classifier {
   claim result.is_for(yarn)
@@ -47,6 +52,14 @@ pub fn Classifier.new(yarn: Yarn) -> Classifier {
   max_filled_row = largest(period, width => {
     stands_out(bands, 2, length => if length >= width { length } else { 0 })
   })
+
+  prove if max_shift > 0 {
+    every background: Color {
+      any band in bands {
+        band.color != background and band.end - band.start > max_shift
+      }
+    }
+  }
 
   Classifier { period, max_shift, max_filled_row }
 }
@@ -70,11 +83,44 @@ pub fn Classifier.classify(self, width: Int, shift: Int) -> Pattern {
   if 3 * width > 2 * @period { :diamonds } else { :zigzag }
 }
 
+// A width is only called diamonds if its colors really move sideways in unbroken diagonals.
+pub proof fn diamonds_are_real(classifier: Classifier, scarf: Scarf, shift: Int) {
+  require classifier.is_for(scarf.yarn), is_shift(scarf, classifier.period, shift)
+  require Int.min_value() < shift <= Int.max_value()
+  claim if classifier.classify(scarf.width, shift) is :diamonds { has_diagonals(scarf, shift) }
+
+  if classifier.classify(scarf.width, shift) is :diamonds {
+    long_bands_draw_diagonals(scarf, classifier.period, shift)
+  }
+}
+
 // Returns whether at least one stitch in `one_in` counts, whichever color is taken for the
 // background and left out. Otherwise one long color would hide that the rest are only flecks.
 fn stands_out(bands: [Band], one_in: Int, counted_stitches: fn(Int) -> Int) -> Bool {
+  claim if result {
+    every background in bands {
+      if any band in bands { band.color != background.color } {
+        any band in bands {
+          band.color != background.color
+            and one_in * counted_stitches(band.length()) >= band.length()
+        }
+      }
+    }
+  }
+
   var surplus_by_color = Map<u32, Int>(), surplus = 0
-  for band in bands {
+  for done, band in bands {
+    invariant every earlier in bands[..done] { surplus_by_color.has(earlier.color.rgba) }
+    invariant every background: Color {
+      if every earlier in bands[..done] {
+        earlier.color == background
+          or one_in * counted_stitches(earlier.length()) < earlier.length()
+      } {
+        surplus - (surplus_by_color.get(background.rgba) else 0)
+          <= if any earlier in bands[..done] { earlier.color != background } { -1 } else { 0 }
+      }
+    }
+
     extra = one_in * counted_stitches(band.length()) - band.length()
     surplus_by_color.get_or_insert(band.color.rgba, 0) += extra
     surplus += extra
@@ -85,6 +131,8 @@ fn stands_out(bands: [Band], one_in: Int, counted_stitches: fn(Int) -> Int) -> B
 
 // Counts up from 1, and returns the last number that's accepted, or 0.
 fn largest(limit: Int, accepts: fn(Int) -> Bool) -> Int {
+  claim result == 0 or (1 <= result <= limit and accepts(result))
+
   var number = 0
   while number < limit and accepts(number + 1) { number += 1 }
   number

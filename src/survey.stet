@@ -1,6 +1,6 @@
 // Tries a yarn at each width, and ranks the results.
-import ./diagonals { colors_slide, slides_by }
-import ./pattern { Classifier, Pattern }
+import ./diagonals { colors_slide, has_diagonals, slides_by }
+import ./pattern { Classifier, Pattern, diamonds_are_real }
 import ./repeat { is_exact_repeat, vertical_repeat }
 import ./scarf { Scarf, Turn }
 import ./tension { Tolerance, tolerance }
@@ -44,7 +44,9 @@ pub fn survey(yarn: Yarn, widths: Widths, turn: Turn, trials: Trials) -> List<Fi
 }
 
 spec fn is_true_of(finding: Finding, scarf: Scarf) -> Bool {
-  is_exact_repeat(scarf, finding.repeat) and slides_by(scarf, finding.shift)
+  is_exact_repeat(scarf, finding.repeat)
+    and slides_by(scarf, finding.shift)
+    and (finding.pattern is not :diamonds or has_diagonals(scarf, finding.shift))
 }
 
 fn examine(scarf: Scarf, classifier: Classifier, trials: Trials) -> Finding {
@@ -58,6 +60,7 @@ fn examine(scarf: Scarf, classifier: Classifier, trials: Trials) -> Finding {
 
   shift = classifier.shift(scarf)
   proof colors_slide(scarf, classifier.period, shift)
+  proof diamonds_are_real(classifier, scarf, shift)
   pattern = classifier.classify(scarf.width, shift)
   Finding {
     width: scarf.width,
