@@ -69,6 +69,10 @@ fn run(options: Options) {
 }
 
 fn save_width(folder: Path, scarf: Scarf, trials: Trials, options: Options) {
+  claim before uneven_chart(drawn, rows, used, unevenness) {
+    drawn == scarf and rows == options.rows and used == trials and unevenness == options.uneven
+  }
+
   save_swatch("{folder}/width-{scarf.width}.ppm", scarf.chart(options.rows))
   save_swatch(
     "{folder}/width-{scarf.width}-uneven.ppm",

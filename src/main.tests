@@ -1,6 +1,7 @@
 // These tests run the real main on a simulated machine.
 import server/scenarios { CommandResult, read_file_bytes, run_command, write_file }
 import ./helpers { Sample, SmallTurn, Width, crochet, plain_repeat, read_swatch, read_table }
+import ./model { plain_tolerance, plain_trial }
 
 fn with_tool(scene: fn()) { scenarios.run(main, autostart: false, scene) }
 
@@ -44,6 +45,20 @@ test "each turn gives its own repeat" with scenarios {
   })
 }
 
+test "every width is measured with the trials of --seed" with scenarios {
+  sample = Sample { before: [], red: 6, white: 5, after: [(:blue, 3)] }
+  (option, seed) = each(("", 1), ("--seed 7", 7))
+  with_tool(() => {
+    findings = printed_findings("{sample.typed()} -w 11-13 --turn 2 {option}")
+    expect findings.map(cells => cells[0]).sorted() == ["11", "12", "13"]
+    for cells in findings {
+      width = cells[0].to_int() else panic("not a width")
+      (survives, intact_rows) = plain_tolerance(sample, width, 2, seed)
+      expect cells[4..] == ["{survives}%", "{(F64(intact_rows) / 650.0).to_fixed(1)}%"]
+    }
+  })
+}
+
 test "it says so if there are no diamonds" with scenarios {
   with_tool(() => {
     expect run_command("red:6 blue:6 -w 8").stdout
@@ -81,6 +96,41 @@ test "the uneven swatch follows --uneven, and the planned one doesn't" with scen
   })
 }
 
+// Expects the uneven swatch to be crocheted from the first trial yarn.
+fn expect_uneven(
+  path: Str,
+  sample: Sample,
+  width: Int,
+  turn: Int,
+  rows: Int,
+  seed: Int,
+  unevenness: Int,
+) {
+  strand = plain_trial(sample, seed, 0, unevenness, rows * (width + turn))
+  expect read_swatch(saved(path), width, rows)
+    == crochet(strand.map(stitch => stitch.dye), width, turn, rows)
+}
+
+test "each uneven swatch is made from the one trial yarn of --seed and --uneven" with scenarios {
+  sample = Sample { before: [(:blue, 1)], red: 3, white: 2, after: [] }
+  (seed, unevenness, turn) = each((7, 50, 2), (-3, 100, 0), (2, 9, 3))
+  with_tool(() => {
+    options = "--turn {turn} --seed {seed} --uneven {unevenness}"
+    expect run_command("{sample.typed()} -w 9-10 --rows 30 {options} -o a").exit_code == 0
+    for width in [9, 10] {
+      expect_uneven("a/width-{width}-uneven.ppm", sample, width, turn, 30, seed, unevenness)
+    }
+  })
+}
+
+test "by default, it has 80 rows and errors in a fifth of the colors" with scenarios {
+  sample = Sample { before: [], red: 1, white: 2, after: [] }
+  with_tool(() => {
+    expect run_command("{sample.typed()} -w 9 -o a").exit_code == 0
+    expect_uneven("a/width-9-uneven.ppm", sample, 9, 1, 80, 1, 20)
+  })
+}
+
 const sample_checkpoints: [u8] = embed "../test/golden/checkpoints.txt"
 
 test "it saves checkpoints" with scenarios {
@@ -88,6 +138,20 @@ test "it saves checkpoints" with scenarios {
     expect run_command("navy:8 cream=#f5ecd7:4 red:8 cream:4 -w 22 --rows 14 --out a").exit_code
       == 0
     expect saved("a/width-22-checkpoints.txt") == sample_checkpoints
+  })
+}
+
+test "the checkpoints allow for --turn, and cover --rows" with scenarios {
+  with_tool(() => {
+    expect run_command("red:6 blue:7 -w 5 --turn 3 --rows 3 --out a").exit_code == 0
+    sheet = saved("a/width-5-checkpoints.txt").utf8_lossy()
+    expect sheet.contains("Each turn uses 3 stitches of it.")
+    expect read_table(sheet).last_items(4) == [
+      ["row", "on track", "a stitch tight", "a stitch loose"],
+      ["1", "red 5 of 6", "red 4 of 6", "red 6 of 6"],
+      ["2", "blue 7 of 7", "blue 6 of 7", "red 1 of 6"],
+      ["3", "blue 2 of 7", "blue 1 of 7", "blue 3 of 7"],
+    ]
   })
 }
 

@@ -1,5 +1,6 @@
 // A plain model of the rules in NOTES.md, which counts stitches one at a time. It calls none of the
 // code that it checks.
+import random
 import ./helpers { Dye, Sample }
 import ./pattern { Pattern }
 
@@ -49,4 +50,66 @@ fn PlainYarn.has_share(self, one_in: Int, counts: fn(Stitch) -> Bool) -> Bool {
     rest = @stitches.filter(stitch => stitch.dye != background)
     one_in * rest.count(stitch => counts(stitch)) >= rest.size
   })
+}
+
+// A stitch of a trial yarn. Its place is where it would be in the even yarn, counting back from the
+// next change of color.
+pub data TrialStitch { dye: Dye, place: Int }
+
+// Returns the first stitches of a trial yarn, in which any band but the first may be a stitch off.
+pub fn plain_trial(
+  sample: Sample,
+  seed: Int,
+  trial: Int,
+  unevenness: Int,
+  size: Int,
+) -> List<TrialStitch> {
+  even = sample.unwound(1)
+  var errors = random.stream(seed, trial / 2), strand = List<TrialStitch>(), start = 0
+  while strand.size < size {
+    dye = even[start % even.size]
+    var end = start
+    while even[end % even.size] == dye { end += 1 }
+
+    var length = end - start
+    if start > 0 {
+      draw = errors.below(200)
+      way = if trial % 2 == 0 { 1 } else { -1 }
+      if draw < unevenness { length -= way }
+      if 199 - draw < unevenness { length += way }
+    }
+
+    for place in end - length..end { strand.push(TrialStitch { dye, place }) }
+    start = end
+  }
+
+  strand
+}
+
+// Returns the level that a width survives, and how many of its 65,000 rows stay in pattern.
+pub fn plain_tolerance(sample: Sample, width: Int, turn: Int, seed: Int) -> (Int, Int) {
+  (dyed, stride) = (PlainYarn(sample), width + turn)
+  planned = dyed.shift(width, turn)
+  pattern = dyed.pattern(width, planned)
+  safe_shifts = List.filled_by(201, index => index - 100).filter(shift => {
+    dyed.pattern(width, shift) == pattern and (pattern is :across or shift.sign() == planned.sign())
+  })
+
+  var survives = 0, has_failed = false, total = 0
+  for level in [1, 2, 3, 5, 7, 10, 15, 20, 30, 40, 50, 70, 100] {
+    var intact = 0
+    for trial in 0..100 {
+      strand = plain_trial(sample, seed, trial, level, 52 * stride)
+      for row in 2..52 {
+        advance = strand[row * stride].place - strand[(row - 2) * stride].place
+        if safe_shifts.has(planned + advance - 2 * stride) { intact += 1 }
+      }
+    }
+
+    if intact < 4500 { has_failed = true }
+    if not has_failed { survives = level }
+    total += intact
+  }
+
+  (survives, total)
 }

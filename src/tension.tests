@@ -1,4 +1,5 @@
 import ./helpers { Sample, SmallTurn, Width, crochet, yarn_of }
+import ./model { plain_tolerance, plain_trial }
 
 fn tolerance_of(colors: Str, width: Count) -> Tolerance {
   dyed = yarn_of(colors)
@@ -63,4 +64,26 @@ test "with no errors, the trial scarf is the planned one" (
   dyed = sample.yarn()
   expect uneven_chart(Scarf { yarn: dyed, width, turn }, 12, Trials(dyed, 1), 0)
     == crochet(sample.unwound(12 * (width + turn)), width, turn, 12)
+}
+
+test "with errors, it follows its trial yarn stitch for stitch, turns included" (
+  sample: Sample,
+  width: Width,
+  turn: SmallTurn,
+  seed: Int,
+  unevenness: Percent,
+) {
+  dyed = sample.yarn()
+  strand = plain_trial(sample, seed, 0, unevenness, 12 * (width + turn)).map(stitch => stitch.dye)
+  expect uneven_chart(Scarf { yarn: dyed, width, turn }, 12, Trials(dyed, seed), unevenness)
+    == crochet(strand, width, turn, 12)
+}
+
+test "a tolerance is what the plain trials give, to the row" {
+  // These are diamonds each way, upright stripes and a zigzag. A lone blue can vanish altogether.
+  sample = Sample { before: [(:blue, 1)], red: 7, white: 6, after: [(:red, 4)] }
+  (width, turn, seed) = each((15, 2, 1), (19, 0, -5), (8, 1, 2), (7, 3, 99))
+  dyed = sample.yarn()
+  found = tolerance(Scarf { yarn: dyed, width, turn }, Classifier(dyed), Trials(dyed, seed))
+  expect (found.survives, found.intact_rows) == plain_tolerance(sample, width, turn, seed)
 }
