@@ -5,7 +5,7 @@
 import colors { Color }
 import ./pattern { Classifier }
 import ./scarf { Scarf }
-import ./trials { Percent, Strand, Trials }
+import ./trials { Percent, Strand, TrialYarn, Trials, shows_its_yarn }
 import ./yarn { Count }
 
 const levels: List<Percent> = [1, 2, 3, 5, 7, 10, 15, 20, 30, 40, 50, 70, 100]
@@ -74,18 +74,42 @@ pub fn uneven_chart(
   trials: Trials,
   unevenness: Percent,
 ) -> List<List<Color>> {
+  spec yarn = TrialYarn { trials, trial: 0, unevenness }
+  claim result.size == rows
+  claim every row, stitches in result { is_row_of(stitches, yarn, scarf, row) }
+
   var strand = trials.strand(0, unevenness), chart = List<List<Color>>()
   for row in 0..rows {
+    invariant strand.is_at(yarn, row * (scarf.width + scarf.turn))
+    invariant chart.size == row
+      and every below, made in chart { is_row_of(made, yarn, scarf, below) }
+
+    spec start = row * (scarf.width + scarf.turn)
     var stitches = List<Color>()
-    for _ in 0..scarf.width {
+    for worked in 0..scarf.width {
+      invariant strand.is_at(yarn, start + worked)
+      invariant stitches.size == worked
+        and every at, color in stitches { yarn.has_color(start + at, color) }
+
+      proof shows_its_yarn(strand, yarn, start + worked)
       stitches.push(strand.color)
       strand.work(1)
     }
 
     if row % 2 == 1 { stitches.reverse() }
+    prove is_row_of(stitches, yarn, scarf, row)
     chart.push(stitches)
     strand.work(scarf.turn)
   }
 
   chart
+}
+
+// Whether the stitches are the ones that this row takes from the yarn, after the earlier rows and
+// their turns.
+spec fn is_row_of(stitches: [Color], yarn: TrialYarn, scarf: Scarf, row: Int) -> Bool {
+  stitches.size == scarf.width and every column, color in stitches {
+    worked = if row % 2 == 0 { column } else { scarf.width - 1 - column }
+    yarn.has_color(row * (scarf.width + scarf.turn) + worked, color)
+  }
 }
