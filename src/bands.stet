@@ -60,9 +60,6 @@ pub fn repeating_bands(yarn: Yarn) -> List<Band> {
     invariant if bands.size >= 2 { bands[0].color != bands[1].color }
 
     band = band_at(yarn, position)
-    prove band.is_in(yarn)
-    prove band.start == position
-    prove band.end <= stop
     bands.push(band)
     position = band.end
   }
@@ -99,6 +96,5 @@ proof fn matches_first_repeat(sequence: [Color], stitches: Int, position: Int) {
 
   if position >= stitches {
     matches_first_repeat(sequence, stitches, position - stitches)
-    prove sequence[stitches..][position - stitches] == sequence[position - stitches]
   }
 }

@@ -164,7 +164,5 @@ proof fn alternates_throughout(yarn: Yarn, last: Int) {
   prove every position in 0..size { made(yarn, position) == made(yarn, position + 2) } by {
     back = (last - position) % size
     prove made(yarn, last - back) == made(yarn, last + 2 - back)
-    prove (last - back) % size == position % size
-    prove (last + 2 - back) % size == (position + 2) % size
   }
 }

@@ -99,12 +99,6 @@ pub proof fn long_bands_draw_diagonals(scarf: Scarf, period: Int, shift: Int) {
     band_edge_moves(scarf, period, shift, band)
   }
 
-  prove any band: Band {
-    band.is_in(scarf.yarn)
-      and band.color != scarf.yarn.sequence[0]
-      and band.end - band.start > shift.abs()
-  }
-
   prove every background: Color { shows_stretch(scarf, background, shift.abs() + 1) } by {
     prove every band: Band {
       if band.is_in(scarf.yarn)
@@ -143,7 +137,6 @@ proof fn comes_into_view(scarf: Scarf, period: Int, shift: Int, position: Int, o
   laps = position.floor_div(period) + if shift > 0 { 0 } else { 1 }
   prove pairs * shift + place.column == position - laps * period
   prove 2 * stride == shift + per_pair * period
-  prove place.row * stride + place.column == position + (pairs * per_pair - laps) * period
   whole_repeats_apart(scarf.yarn, period, position + offset, pairs * per_pair - laps)
 }
 
@@ -154,7 +147,6 @@ proof fn band_shows(scarf: Scarf, period: Int, shift: Int, band: Band, backgroun
 
   place = place_of(period, shift, band.start)
   comes_into_view(scarf, period, shift, band.start, 0)
-  prove shown(scarf, place.row, place.column) == band.color
   prove every column in place.column..place.column + shift.abs() + 1 {
     shown(scarf, place.row, column) == band.color
   } by {
@@ -173,6 +165,7 @@ proof fn band_edge_moves(scarf: Scarf, period: Int, shift: Int, band: Band) {
   comes_into_view(scarf, period, shift, position, 0)
   comes_into_view(scarf, period, shift, position, shift)
   stitch_slides(scarf, period, shift, place.row, place.column)
-  prove scarf.yarn.endless(band.end - shift.abs()) == band.color
+
+  // Of these two stitches, one is in the band and the other is just past its end.
   prove shown(scarf, place.row + 2, place.column) != shown(scarf, place.row, place.column)
 }

@@ -68,7 +68,6 @@ fn rows_match(scarf: Scarf, first: Int, second: Int) -> Bool {
 
   for column in 0..scarf.width {
     (below, above) = (scarf.color_at(first, column), scarf.color_at(second, column))
-    prove below == shown(scarf, first, column) and above == shown(scarf, second, column)
     if below != above { return false }
   }
 

@@ -59,9 +59,6 @@ fn draw_from(take errors: random.Rng) -> (Int, random.Rng) {
 pub proof fn shows_its_yarn(strand: Strand, yarn: TrialYarn, worked: Int) {
   require strand.is_at(yarn, worked)
   claim yarn.has_color(worked, strand.color)
-
-  spec band = BandNumber { value: strand.progress.band }
-  prove yarn.holds(band.value, worked)
 }
 
 // However it's divided into rows, a trial's yarn has the same color and errors at the same place.

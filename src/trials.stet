@@ -69,7 +69,6 @@ pub fn Strand.work(edit self, stitches: Int) {
   while @stitches_left <= 0 {
     invariant reached >= 0 and @next_band == reached % @bands.size
     invariant @errors == yarn.errors_after(reached) and @gained == yarn.gained_by(reached)
-    invariant @color == yarn.planned(reached).color
     invariant @stitches_left == yarn.end_of(reached) - worked and yarn.end_of(reached - 1) <= worked
 
     band = @bands[@next_band]

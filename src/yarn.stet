@@ -65,10 +65,4 @@ pub spec fn Yarn.repeats_every(self, period: Int) -> Bool {
 pub proof fn whole_repeats_apart(yarn: Yarn, period: Int, position: Int, repeats: Int) {
   require yarn.repeats_every(period)
   claim yarn.endless(position + repeats * period) == yarn.endless(position)
-
-  size = yarn.sequence.size
-  later = position + repeats * period
-  prove position.floor_mod(size) % period == position.floor_mod(period)
-  prove later.floor_mod(size) % period == later.floor_mod(period)
-  prove later.floor_mod(period) == position.floor_mod(period)
 }
