@@ -23,6 +23,22 @@ pub fn Tolerance.intact_percent(self) -> F64 {
 }
 
 pub fn tolerance(scarf: Scarf, classifier: Classifier, trials: Trials) -> Tolerance {
+  // Whatever the width, it takes each trial's yarn at each level in turn, and works it from the
+  // start.
+  claim count_intact_rows.calls.size == levels.size * trials_per_level
+  claim before count_intact_rows(_, _, strand) {
+    done = count_intact_rows.calls.size
+    done < levels.size * trials_per_level
+      and strand.is_at(
+        TrialYarn {
+          trials,
+          trial: done % trials_per_level,
+          unevenness: levels[done / trials_per_level],
+        },
+        0,
+      )
+  }
+
   summarize(levels.map(level => {
     var intact = 0
     for trial in 0..trials_per_level {

@@ -80,9 +80,10 @@ test "with errors, it follows its trial yarn stitch for stitch, turns included" 
 }
 
 test "a tolerance is what the plain trials give, to the row" {
-  // These are diamonds each way, upright stripes and a zigzag. A lone blue can vanish altogether.
+  // These are diamonds each way, upright stripes, a zigzag and a wide scarf. A lone blue can vanish
+  // altogether.
   sample = Sample { before: [(:blue, 1)], red: 7, white: 6, after: [(:red, 4)] }
-  (width, turn, seed) = each((15, 2, 1), (19, 0, -5), (8, 1, 2), (7, 3, 99))
+  (width, turn, seed) = each((15, 2, 1), (19, 0, -5), (8, 1, 2), (7, 3, 99), (54, 1, 1))
   dyed = sample.yarn()
   found = tolerance(Scarf { yarn: dyed, width, turn }, Classifier(dyed), Trials(dyed, seed))
   expect (found.survives, found.intact_rows) == plain_tolerance(sample, width, turn, seed)
