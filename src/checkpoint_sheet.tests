@@ -27,6 +27,10 @@ test first_tight_and_loose {
   "red:1 blue:2", 1                      => ("-", "blue 1 of 2")
 }
 
+test "a color that has two names goes by its first" {
+  expect table_of(sheet_of("red:2 blue:3 #f00:1", 1, 0, 6))[5][1] == "red 1 of 3"
+}
+
 test "a note is only there if the table needs it" {
   (colors, has_clue_note, has_alternating_note) = each(
     ("white:4 red:1 blue:1 red:1 blue:1", true, false),

@@ -23,6 +23,8 @@ test problem_after_red {
   "a b=blue:2"    => :bad_name
   "cream:2"       => :unknown_color
   "transparent:2" => :see_through
+  "#0000fffe:2"   => :see_through
+  "sky-2=blue:2"  => none
   "red=#800:2"    => :name_taken
   "red=#f00:2"    => none
 }

@@ -1,7 +1,7 @@
 // These tests run the real main on a simulated machine.
 import server/scenarios { CommandResult, read_file_bytes, run_command, write_file }
 import ./helpers { Sample, SmallTurn, Width, crochet, plain_repeat, read_swatch, read_table }
-import ./model { plain_tolerance, plain_trial }
+import ./model { PlainYarn, plain_tolerance, plain_trial }
 
 fn with_tool(scene: fn()) { scenarios.run(main, autostart: false, scene) }
 
@@ -59,8 +59,40 @@ test "every width is measured with the trials of --seed" with scenarios {
   })
 }
 
+test "each pattern is named, with diamonds first, then stripes and then speckle" with scenarios {
+  model = PlainYarn(Sample { before: [], red: 6, white: 6, after: [(:blue, 6)] })
+  with_tool(() => {
+    var kinds = List<Text>(), names = Set<Text>()
+    for cells in printed_findings("red:6 white:6 blue:6 -w 5-19") {
+      width = cells[0].to_int() else panic("not a width")
+      shift = model.shift(width, 1)
+      name = match model.pattern(width, shift) {
+        :diamonds => "diamonds"
+        :zigzag => "stripes, zigzag"
+        :upright => "stripes, upright"
+        :across => "stripes, across"
+        :speckle => "speckle"
+      }
+
+      expect (cells[1], cells[2].to_int()) == (name, shift)
+      kinds.push(name.cut(',').0)
+      names.add(name)
+    }
+
+    expect names.size == 5
+    expect kinds.chunks_by(kind => kind).map(group => "{group.size} {group[0]}")
+      == ["2 diamonds", "6 stripes", "7 speckle"]
+
+    // Stripes across survive anything, so they're the best of the stripes.
+    expect names.keys()[1] == "stripes, across"
+  })
+}
+
 test "it says so if there are no diamonds" with scenarios {
   with_tool(() => {
+    // These are stripes across, a zigzag, upright stripes and speckle.
+    expect run_command("red:6 white:6 blue:6 -w {each(5, 7, 8, 12)}").stdout
+      .ends_with("None of these widths makes diamonds.\n")
     expect run_command("red:6 blue:6 -w 8").stdout
       .ends_with("None of these widths makes diamonds.\n")
   })
@@ -152,6 +184,16 @@ test "the checkpoints allow for --turn, and cover --rows" with scenarios {
       ["2", "blue 7 of 7", "blue 6 of 7", "red 1 of 6"],
       ["3", "blue 2 of 7", "blue 1 of 7", "blue 3 of 7"],
     ]
+  })
+}
+
+test "saving replaces its own files, and leaves others alone" with scenarios {
+  with_tool(() => {
+    expect run_command("red:6 blue:6 -w 8 --rows 5 --out a").stdout.ends_with("the best 1 in a.\n")
+    write_file("a/notes.txt", "mine")
+    expect run_command("red:6 blue:6 -w 8 --rows 2 --out a").exit_code == 0
+    expect read_swatch(saved("a/width-8.ppm"), 8, 2).size == 2
+    expect saved("a/notes.txt") == "mine".bytes
   })
 }
 
