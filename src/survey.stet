@@ -81,9 +81,9 @@ fn rank_key(finding: Finding) -> (Int, Int, Int, Int) {
 }
 
 spec fn is_better(a: Finding, b: Finding) -> Bool {
-  if a.pattern.kind != b.pattern.kind {
-    return a.pattern.kind is :diamonds or b.pattern.kind is :speckle
-  }
+  // This doesn't use `kind`, so that a slip in that table can't change the claim too.
+  if (a.pattern is :diamonds) != (b.pattern is :diamonds) { return a.pattern is :diamonds }
+  if (a.pattern is :speckle) != (b.pattern is :speckle) { return b.pattern is :speckle }
 
   if a.tolerance == b.tolerance { return a.width < b.width }
   ours = a.tolerance else return false
