@@ -15,6 +15,8 @@
 - **What should a checkpoint say for two colors that swap at every stitch, as in `red:1 blue:1`?**
   A stitch tight and a stitch loose are then the same place in the yarn, so nothing can tell them
   apart, as rule 5 asks. The sheet shows that you're off, and says that either correction works.
+- **Do all of a yarn's colors have to draw unbroken diagonals, for rule 6?** It's taken to be at
+  least two of them, so a short accent color may show as flecks among the diamonds.
 
 ## Rules that always hold
 

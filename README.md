@@ -40,22 +40,37 @@ rows of just one width, and `--help` lists the other options:
 
 ## What's proved
 
-- The planned scarf takes its colors from the yarn stitch for stitch, and each turn uses exactly its
-  share. Reading the colors that you type and drawing the swatch are only tested.
-- The scarf repeats after the reported number of rows, however long it gets, and after no fewer.
-- The ranking has each width once, and each result comes from that width and the one set of trials.
-  Diamonds come before stripes, and stripes before speckle. Within each, no width is above one that
-  measured better.
-- A checkpoint has the color of the stitch at the row's end. Being one stitch off never gives the
-  same color and count as being on track, and tight differs from loose unless that color lasts only
-  one stitch.
+- **The colors.** The planned scarf takes its colors from the yarn stitch for stitch, and each turn
+  uses exactly its share. The uneven scarf does the same with its trial yarn. Reading the colors
+  that you type and drawing either scarf as a swatch are only tested.
+- **The repeat.** For each width, with the turn that you gave, the scarf repeats after the reported
+  number of rows, however long it gets, and after no fewer.
+- **The shift.** Each row is the row two below it, moved sideways by the reported shift. That it's
+  the shortest such move is only tested.
+- **Diamonds.** If a width is called diamonds, its colors really move, and at least two of them show
+  in stretches that are longer than the shift, so their diagonals have no gaps. A shorter color may
+  still break into flecks. That a width which deserves the name gets it is only tested.
+- **The trials.** Every width but speckle is worked from the start of the same trial yarns, made
+  with `--seed`. A trial yarn has the same colors and errors at the same places, however it's
+  divided into rows. That it's your yarn apart from those errors is only tested.
+- **The ranking.** It has each width once, and each result comes from that width alone. Diamonds
+  come before stripes, and stripes before speckle. Within each, no width is above one that measured
+  better, and ties go to the narrower.
+- **The checkpoints.** Each has the right color, count, band length and color before it, for the
+  row's last stitch, for a stitch less of yarn (tight) and for a stitch more (loose). If you're at
+  most a stitch off, only the right one of the three agrees with the stitches that you've made. The
+  one exception is a yarn of two colors that swap at every stitch, where tight and loose look alike.
+  Putting the readings into words and columns is only tested.
+
+The proofs are about the answers that the command gives. They don't say that it always finishes, or
+that a very large swatch fits in memory.
 
 ## What's only tested
 
-- Which pattern a width makes. The limits between the patterns were set by eye.
-- The trial errors, that every width meets them at the same places in the yarn, and the measures of
-  what survives them.
-- The uneven swatch, the checkpoints' counts and which of them is tight or loose, and all of the
-  printed text.
+- The limits between the patterns. They were set by eye, and each is tested on it and just past it.
+- How often the trial errors come, and the measures of what survives them.
+- The pictures, the saving of files and all of the printed text, including that the proved numbers
+  land in the right columns.
 
-Most of these tests compare the program with a plain model that works one stitch at a time.
+Most of these tests compare the program with a plain model that works one stitch at a time, in
+src/helpers.tests and src/model.tests.
