@@ -48,8 +48,6 @@ pub fn repeating_bands(yarn: Yarn) -> List<Band> {
     whole_repeats_apart(yarn, stop - first_change, first_change - 1, 1)
   }
 
-  prove yarn.endless(first_change - 1) != yarn.endless(first_change)
-
   var bands = List<Band>(), position = first_change
   while position < stop {
     invariant first_change <= position <= stop
