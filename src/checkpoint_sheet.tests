@@ -110,3 +110,9 @@ test "it does so for every short yarn of lone stitches" {
     }
   }
 }
+
+test "a color that lasts a stitch too long at the end of a row reads as tight" {
+  line = table_of(sheet_of("red:4 white:6 blue:6", 5, 1, 1))[0]
+  made = List.filled(5, Dye.red)
+  expect [1, 2, 3].filter(column => is_what_she_sees(line[column], made)) == [2]
+}
