@@ -51,7 +51,10 @@ fn name_back(made: [Dye], stitches: Int) -> Str {
 fn is_what_she_sees(cell: Str, made: [Dye]) -> Bool {
   bands = made.chunks_by(dye => dye)
   count = bands[bands.size - 1].size
-  plain = cell.replace("no stitch", "none")
+  (usual, other) = cell.cut_text(", or ")
+  if other is some(overrun) and overrun == "{name_back(made, 0)} {count}" { return true }
+
+  plain = usual.replace("no stitch", "none")
   words = plain.words().list()
   [name, number, "of", _, ..] = words else return false
   name == name_back(made, 0) and number == "{count}" and match words[4..] {
@@ -107,6 +110,7 @@ test "it does so for every short yarn of lone stitches" {
       }
 
       expect_only_the_right_column_fits(sample, 1, 0)
+      expect_each_error_is_read_rightly(sample)
     }
   }
 }
@@ -115,4 +119,42 @@ test "a color that lasts a stitch too long at the end of a row reads as tight" {
   line = table_of(sheet_of("red:4 white:6 blue:6", 5, 1, 1))[0]
   made = List.filled(5, Dye.red)
   expect [1, 2, 3].filter(column => is_what_she_sees(line[column], made)) == [2]
+}
+
+// Makes each of the first bands in turn a stitch long or short, as the trials do, and reads the
+// sheet wherever a row could end after that.
+fn expect_each_error_is_read_rightly(sample: Sample) {
+  (dyed, rows) = (sample.yarn(), 2 * sample.size() + 4)
+  table = table_of(checkpoint_sheet(Scarf { yarn: dyed, width: 1, turn: 0 }, rows))
+  even = sample.unwound(2 * rows)
+  is_alternating = even[2..] == even[..even.size - 2]
+  var end = 0
+  for band in even[..rows].chunks_by(dye => dye) {
+    end += band.size
+    if end > sample.size() + 2 { break }
+    for (column, strand) in [
+      (2, even[..end] + even[end - 1..]),
+      (3, even[..end - 1] + even[end..]),
+    ] {
+      // Losing a lone stitch can leave the very same stitches as a neighbor that lasts too long.
+      if column == 3 and band.size == 1 { continue }
+
+      for row, line in table {
+        made = strand[..row + 1]
+        if made == even[..row + 1] { continue }
+        fitting = [1, 2, 3].filter(other => is_what_she_sees(line[other], made))
+        if is_alternating and fitting == [2, 3] { continue }
+
+        // For the same reason, a clue may settle nothing if it looks past a doubled lone stitch.
+        may_be_unclear = band.size == 1 and row > end and line[2].contains("back")
+        expect fitting == [column] or (may_be_unclear and fitting.is_empty())
+      }
+    }
+  }
+}
+
+test "a color that lasts a stitch more reads as tight, and a stitch less as loose" (
+  sample: Sample,
+) {
+  expect_each_error_is_read_rightly(sample)
 }
