@@ -15,6 +15,10 @@
 - **What should a checkpoint say for two colors that swap at every stitch, as in `red:1 blue:1`?**
   A stitch tight and a stitch loose are then the same place in the yarn, so nothing can tell them
   apart, as rule 5 asks. The sheet shows that you're off, and says that either correction works.
+- **What should a checkpoint say if a color of one stitch is lost altogether?** That's loose, but it
+  can leave the very same stitches as working tight. With `tan:2 red:1`, three tans in a row are
+  either. The sheet then says tight, or none of its columns fits, so rule 5 isn't met there. None
+  may fit if a clue looks back past a lone stitch that came out as two, either.
 - **Do all of a yarn's colors have to draw unbroken diagonals, for rule 6?** It's taken to be at
   least two of them, so a short accent color may show as flecks among the diamonds.
 
@@ -53,7 +57,9 @@
   Speckle isn't tried.
 - A checkpoint gives a color and a count, and the color before it if the sequence has that color
   more than once. Where tight and loose have the same color and count, each names the nearest
-  earlier stitch that differs instead, as in `blue 1 of 1 with white 2 back`.
+  earlier stitch that differs instead, as in `blue 1 of 1 with white 2 back`. If the row
+  should end on a color's first stitch, tight also gives the color before it lasting a stitch too
+  long, as in `red 8 of 8, or red 9`.
 - Saving replaces files of the same name, and leaves others in the folder alone.
 - A count, a width, a turn, `--rows` and the whole sequence are each at most 1,000,000, which keeps
   the arithmetic within 64 bits.

@@ -58,9 +58,11 @@ rows of just one width, and `--help` lists the other options:
   better, and ties go to the narrower.
 - **The checkpoints.** Each has the right color, count, band length and color before it, for the
   row's last stitch, for a stitch less of yarn (tight) and for a stitch more (loose). If you're at
-  most a stitch off, only the right one of the three agrees with the stitches that you've made. The
-  one exception is a yarn of two colors that swap at every stitch, where tight and loose look alike.
-  Putting the readings into words and columns is only tested.
+  most a stitch off, and the error came before the stitches that you look back over, only the right
+  one of the three agrees with them. The exception is a yarn of two colors that swap at every
+  stitch, where tight and loose look alike. An error within those stitches is only tested, and so is
+  putting the readings into words and columns. If a color of one stitch is lost or doubled, the
+  sheet can't always tell which way you're off.
 
 The proofs are about the answers that the command gives. They don't say that it always finishes, or
 that a very large swatch fits in memory.

@@ -2,7 +2,7 @@
 import colors { Color }
 import unicode
 import ./bands { repeating_bands }
-import ./checkpoints { Clue, Reading, checkpoint }
+import ./checkpoints { Checkpoint, Clue, Reading, checkpoint }
 import ./report { describe_yarn }
 import ./scarf { Scarf }
 import ./yarn { Count, Yarn }
@@ -11,8 +11,9 @@ const instructions = """
   Start row 1 on the first stitch of the colors above. Before each turn, count how many stitches
   you've had from the color on your hook, including any that went into a turn.
 
-  If you're short of the count, you're working tight and using too little yarn: loosen up.
-  If you're past it, you're working loose and using too much: tighten up.
+  If you're short of the count, or still on the color before it, you're working tight and using
+  too little yarn: loosen up. If you're past the count, or already on the next color, you're
+  working loose and using too much: tighten up.
   """
 
 const clue_note = """
@@ -36,7 +37,7 @@ pub fn checkpoint_sheet(scarf: Scarf, rows: Count) -> Text {
     lines.push([
       "{row + 1}",
       labels.describe(found.on_track),
-      found.tight.map(tight => labels.describe(tight)) else "-",
+      labels.describe_tight(found),
       labels.describe(found.loose),
     ])
   }
@@ -70,6 +71,13 @@ fn Labels.describe(self, reading: Reading) -> Text {
   } else {
     count
   }
+}
+
+// If the row should end on a new color, the one before may still be lasting, a stitch too long.
+fn Labels.describe_tight(self, found: Checkpoint) -> Text {
+  tight = found.tight else return "-"
+  if found.on_track.number > 1 { return @describe(tight) }
+  "{@describe(tight)}, or {@name(tight.color)} {tight.number + 1}"
 }
 
 fn Labels.describe_clue(self, clue: Clue) -> Text {

@@ -19,11 +19,11 @@ fn first_tight_and_loose(colors: Str, width: Count) -> (Text, Text) {
 
 test first_tight_and_loose {
   "white:4 red:1 blue:1 red:1 blue:1", 7 =>
-    ("blue 1 of 1 with white 2 back", "blue 1 of 1 with blue 2 back")
-  "white:4 red:1 blue:1 red:1 blue:1", 6 => ("red 1 of 1 after white", "red 1 of 1 after blue")
+    ("blue 1 of 1 with white 2 back, or blue 2", "blue 1 of 1 with blue 2 back")
+  "white:4 red:1 blue:1 red:1 blue:1", 6 => ("red 1 of 1 after white, or red 2", "red 1 of 1 after blue")
   "red:1 blue:1 red:1 blue:1 white:4", 3 =>
-    ("blue 1 of 1 with no stitch 2 back", "blue 1 of 1 with blue 2 back")
-  "blue:1 red:1 blue:2", 2               => ("blue 1 of 1 after no stitch", "blue 1 of 3 after red")
+    ("blue 1 of 1 with no stitch 2 back, or blue 2", "blue 1 of 1 with blue 2 back")
+  "blue:1 red:1 blue:2", 2               => ("blue 1 of 1 after no stitch, or blue 2", "blue 1 of 3 after red")
   "red:1 blue:2", 1                      => ("-", "blue 1 of 2")
 }
 

@@ -18,4 +18,5 @@ tail -n 1 long/width-12-checkpoints.txt | grep -q '^5000 '
 # The stitch that tells tight from loose can be a long way back.
 flecks=$(yes red:1 blue:1 | head -n 5000)
 "$PROGRAM" white:4 $flecks --widths 10003 --turn 2 --rows 2 --out far > report
-grep -q 'with white 9998 back  *blue 1 of 1 with blue 9998 back$' far/width-10003-checkpoints.txt
+grep -q 'with white 9998 back, or blue 2  *blue 1 of 1 with blue 9998 back$' \
+  far/width-10003-checkpoints.txt
