@@ -220,3 +220,16 @@ test "a mistake in the yarn is explained" with scenarios {
     expect run_command("-w 9 red:6") == refusal("the yarn needs at least two different colors")
   })
 }
+
+test "long colors that stack or creep sideways aren't stripes across" with scenarios {
+  with_tool(() => {
+    // One side of this scarf is red and the other blue, until the first error.
+    halves = printed_findings("red:5 blue:10 red:5 -w 9")[0]
+    expect halves[1] == "stripes, upright" and halves[4] != "100%"
+    expect printed_findings("red:30 blue:31 -w 30")[0][1] == "stripes, zigzag"
+
+    // These rows are each one color, but that too only lasts until the first error.
+    bars = printed_findings("red:10 blue:10 -w 9")[0]
+    expect bars[1] == "stripes, across" and bars[4] != "100%"
+  })
+}
