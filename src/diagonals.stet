@@ -51,6 +51,17 @@ spec fn shows_stretch(scarf: Scarf, background: Color, length: Int) -> Bool {
   }
 }
 
+// Whether the first two rows have a change of color that's still in the scarf six rows later, if
+// it slides by `shift` every two.
+pub spec fn has_lasting_edge(scarf: Scarf, shift: Int) -> Bool {
+  any row in 0..2 {
+    any column in 1..scarf.width {
+      later = column - 3 * if row == 0 { shift } else { -shift }
+      shown(scarf, row, column - 1) != shown(scarf, row, column) and 1 <= later < scarf.width
+    }
+  }
+}
+
 // Whether, whichever color is taken for the background, another has a band longer than `length`.
 pub spec fn has_long_bands(yarn: Yarn, length: Int) -> Bool {
   every background: Color {

@@ -1,5 +1,5 @@
 // Tries a yarn at each width, and ranks the results.
-import ./diagonals { colors_slide, has_diagonals, slides_by }
+import ./diagonals { colors_slide, has_diagonals, has_lasting_edge, slides_by }
 import ./pattern { Classifier, Pattern, diamonds_are_real }
 import ./repeat { is_exact_repeat, vertical_repeat }
 import ./scarf { Scarf, Turn }
@@ -47,6 +47,8 @@ spec fn is_true_of(finding: Finding, scarf: Scarf) -> Bool {
   is_exact_repeat(scarf, finding.repeat)
     and slides_by(scarf, finding.shift)
     and (finding.pattern is not :diamonds or has_diagonals(scarf, finding.shift))
+    and (finding.pattern is not :across or not has_lasting_edge(scarf, finding.shift))
+    and (finding.pattern is :upright) == (finding.shift == 0 and has_lasting_edge(scarf, 0))
 }
 
 fn examine(scarf: Scarf, classifier: Classifier, trials: Trials) -> Finding {
