@@ -42,8 +42,10 @@
   same if their codes are. A yarn needs two different ones, and a name can't stand for two.
 - The pattern is the first of these that fits. A share of stitches has to be met with each color in
   turn left out as the background.
-  - Stripes, across: half of the stitches are in bands that are at least a row long.
-  - Stripes, upright: the shift is 0.
+  - Stripes, across: half of the stitches are in bands that are at least a row long, and the shift
+    takes a color from one edge to the other within 6 rows.
+  - Stripes, upright: the shift is 0. If each row is then all one color, it's called stripes across,
+    but it still only stays in pattern while the shift is 0.
   - Speckle: a diamond would be under 12 rows tall, or under a third of the stitches would lie over
     their own band two rows below.
   - Stripes, zigzag: the width is at most two thirds of the yarn's repeat.

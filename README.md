@@ -50,6 +50,9 @@ rows of just one width, and `--help` lists the other options:
 - **Diamonds.** If a width is called diamonds, its colors really move, and at least two of them show
   in stretches that are longer than the shift, so their diagonals have no gaps. A shorter color may
   still break into flecks. That a width which deserves the name gets it is only tested.
+- **Stripes.** A width is called upright exactly when its shift is 0 and its color changes within a
+  row. If it's called across, any change of color in its first two rows has slid off the scarf six
+  rows later. Zigzags and speckle are only tested.
 - **The trials.** Every width but speckle is worked from the start of the same trial yarns, made
   with `--seed`. A trial yarn has the same colors and errors at the same places, however it's
   divided into rows. That it's your yarn apart from those errors is only tested.

@@ -35,7 +35,10 @@ pub fn PlainYarn.shift(self, width: Int, turn: Int) -> Int {
 
 pub fn PlainYarn.pattern(self, width: Int, shift: Int) -> Pattern {
   period = @stitches.size
-  if @has_share(2, stitch => stitch.band_length >= width) { return :across }
+  if @has_share(2, stitch => stitch.band_length >= width) and 1 + 3 * shift.abs() >= width {
+    return :across
+  }
+
   if shift == 0 { return :upright }
   if 2 * period / shift.abs() < 12 { return :speckle }
   if not @has_share(3, stitch => 0 <= stitch.offset + shift < stitch.band_length) {

@@ -6,12 +6,17 @@
 // diagonals cross in diamonds. If they shift too far, the diagonals break up.
 import colors { Color }
 import ./bands { Band, repeating_bands }
-import ./diagonals { has_diagonals, has_long_bands, is_shift, long_bands_draw_diagonals }
+import ./diagonals {
+  has_diagonals, has_lasting_edge, has_long_bands, is_shift, long_bands_draw_diagonals,
+}
 import ./scarf { Scarf }
 import ./yarn { Yarn }
 
 // A diamond that's any flatter than this reads as speckle.
 const min_diamond_rows = 12
+
+// A change of color that takes any longer to cross the scarf reads as a diagonal.
+const max_crossing_rows = 6
 
 // These are in the order that they're ranked.
 pub type Kind = diamonds | stripes | speckle
@@ -73,8 +78,30 @@ pub fn Classifier.shift(self, scarf: Scarf) -> Int {
   if 2 * ahead > @period { ahead - @period } else { ahead }
 }
 
+pub fn Classifier.pattern_of(self, scarf: Scarf) -> Pattern {
+  pattern = @classify(scarf.width, @shift(scarf))
+
+  // Rows that stack only make upright stripes if the color changes somewhere other than in a turn.
+  if pattern is :upright and starts_with_solid_rows(scarf) { :across } else { pattern }
+}
+
+fn starts_with_solid_rows(scarf: Scarf) -> Bool {
+  claim result == not has_lasting_edge(scarf, 0)
+
+  for row in 0..2 {
+    for column in 1..scarf.width {
+      if scarf.color_at(row, column - 1) != scarf.color_at(row, column) { return false }
+    }
+  }
+
+  true
+}
+
+// Returns the pattern that a width and a shift make, without knowing where in the yarn a row
+// starts.
 pub fn Classifier.classify(self, width: Int, shift: Int) -> Pattern {
-  if width <= @max_filled_row { return :across }
+  crosses_quickly = 2 * (width - 1) <= max_crossing_rows * shift.abs()
+  if width <= @max_filled_row and crosses_quickly { return :across }
   if shift == 0 { return :upright }
   if shift.abs() > @max_shift { return :speckle }
 

@@ -5,8 +5,8 @@ import ./yarn { Count }
 fn look(colors: Str, width: Count) -> (Pattern, Int) {
   dyed = yarn_of(colors)
   classifier = Classifier(dyed)
-  shift = classifier.shift(Scarf { yarn: dyed, width, turn: 1 })
-  (classifier.classify(width, shift), shift)
+  scarf = Scarf { yarn: dyed, width, turn: 1 }
+  (classifier.pattern_of(scarf), classifier.shift(scarf))
 }
 
 // These were judged by eye, from pictures.
@@ -32,32 +32,40 @@ fn pattern_at(colors: Str, width: Int, shift: Int) -> Pattern {
 // Each limit in NOTES.md is tried exactly on it, and just past it.
 test pattern_at {
   // The bands are just a row long, and then a stitch shorter.
-  "red:10 blue:10", 10, 0                    => :across
-  "red:10 blue:10", 11, 0                    => :upright
+  "red:10 blue:10", 10, 8                     => :across
+  "red:10 blue:10", 11, 8                     => :speckle
 
   // Leaving out red, 100 of 200 stitches are in bands that fill a row, and then 100 of 201.
-  "red:100 white:100 blue:50 tan:50", 100, 0 => :across
-  "red:100 white:100 blue:50 tan:51", 100, 0 => :upright
+  "red:100 white:100 blue:50 tan:50", 100, 99 => :across
+  "red:100 white:100 blue:50 tan:51", 100, 99 => :speckle
+
+  // In six rows, a color just gets from one edge to the other, and then falls a stitch short.
+  "red:99 blue:99", 31, 10                    => :across
+  "red:99 blue:99", 31, -10                   => :across
+  "red:99 blue:99", 32, 10                    => :zigzag
+  "red:99 blue:99", 32, -10                   => :zigzag
+  "red:10 blue:10", 10, 0                     => :upright
+  "red:10 blue:10", 11, 0                     => :upright
 
   // The smallest shift isn't upright.
-  "red:6 blue:7", 13, 1                      => :diamonds
-  "red:6 blue:7", 13, -1                     => :diamonds
+  "red:6 blue:7", 13, 1                       => :diamonds
+  "red:6 blue:7", 13, -1                      => :diamonds
 
   // A diamond is 12 rows tall, and then 11.98.
-  "red:300 blue:300", 600, 100               => :diamonds
-  "red:300 blue:300", 600, -100              => :diamonds
-  "red:300 blue:299", 600, 100               => :speckle
-  "red:300 blue:299", 600, -100              => :speckle
+  "red:300 blue:300", 600, 100                => :diamonds
+  "red:300 blue:300", 600, -100               => :diamonds
+  "red:300 blue:299", 600, 100                => :speckle
+  "red:300 blue:299", 600, -100               => :speckle
 
   // 33 of 99 red stitches lie over their own band, and then 33 of 100.
-  "white:900 red:99", 999, 66                => :diamonds
-  "white:900 red:99", 999, -66               => :diamonds
-  "white:900 red:100", 999, 67               => :speckle
-  "white:900 red:100", 999, -67              => :speckle
+  "white:900 red:99", 999, 66                 => :diamonds
+  "white:900 red:99", 999, -66                => :diamonds
+  "white:900 red:100", 999, 67                => :speckle
+  "white:900 red:100", 999, -67               => :speckle
 
   // The width is 200 of a repeat's 300 stitches, and then of 299.
-  "red:150 blue:150", 200, 2                 => :zigzag
-  "red:150 blue:149", 200, 2                 => :diamonds
+  "red:150 blue:150", 200, 2                  => :zigzag
+  "red:150 blue:149", 200, 2                  => :diamonds
 }
 
 test "every width and shift gets the pattern that the rules give" (sample: Sample) {

@@ -63,7 +63,7 @@ fn examine(scarf: Scarf, classifier: Classifier, trials: Trials) -> Finding {
   shift = classifier.shift(scarf)
   proof colors_slide(scarf, classifier.period, shift)
   proof diamonds_are_real(classifier, scarf, shift)
-  pattern = classifier.classify(scarf.width, shift)
+  pattern = classifier.pattern_of(scarf)
   Finding {
     width: scarf.width,
     pattern,
