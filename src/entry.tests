@@ -14,17 +14,31 @@ fn problem_after_red(word: Str) -> Problem? {
 }
 
 test problem_after_red {
-  "blue"          => :no_count
-  "blue:"         => :bad_count
-  "blue:0"        => :bad_count
-  "blue:2.5"      => :bad_count
-  "blue:1000001"  => :bad_count
-  "=blue:2"       => :bad_name
-  "a b=blue:2"    => :bad_name
-  "cream:2"       => :unknown_color
-  "transparent:2" => :see_through
-  "#0000fffe:2"   => :see_through
-  "sky-2=blue:2"  => none
-  "red=#800:2"    => :name_taken
-  "red=#f00:2"    => none
+  "blue"           => :no_count
+  "blue:"          => :bad_count
+  "blue:0"         => :bad_count
+  "blue:2.5"       => :bad_count
+  "blue:1000001"   => :bad_count
+  "=blue:2"        => :bad_name
+  "a b=blue:2"     => :bad_name
+  "cream:2"        => :unknown_color
+  "transparent:2"  => :see_through
+  "#0000fffe:2"    => :see_through
+  "sky-2=blue:2"   => none
+  "red=#800:2"     => :name_taken
+  "Red=#800:2"     => :name_taken
+  "\u{300}=blue:2" => :bad_name
+  "red=#f00:2"     => none
+}
+
+test "a name keeps its color when it's typed with a capital" {
+  expect read_runs(["navy=#123:4", "Navy:4"])[1].color == colors.rgb(0x11, 0x22, 0x33)
+}
+
+test "a name keeps its color however its accent is typed" {
+  expect read_runs(["crème=red:4", "cre\u{300}me:4"])[1].color == colors.rgb(255, 0, 0)
+}
+
+test "a name can be in a script that writes its vowels as marks" {
+  expect read_runs(["{each("लाल", "สีแดง")}=red:4"])[0].color == colors.rgb(255, 0, 0)
 }
