@@ -39,7 +39,8 @@
 - Row 1 starts on the first stitch entered, and a turn follows each row. The foundation chain isn't
   counted. To start partway through a color, split it, as in `red:2 blue:6 red:4`.
 - Neighboring runs of one color are one band, even across the end of the sequence. Colors are the
-  same if their codes are. A yarn needs two different ones, and a name can't stand for two.
+  same if their codes are. A yarn needs two different ones, and a name can't stand for two. Capitals
+  make no difference to a name, and nor does how an accent is encoded.
 - The pattern is the first of these that fits. A share of stitches has to be met with each color in
   turn left out as the background.
   - Stripes, across: half of the stitches are in bands that are at least a row long, and the shift

@@ -15,22 +15,23 @@ pub table Problem | message: Str {
 }
 
 pub fn read_runs(words: [Text]) -> List<Run> {
-  var runs = List<Run>()
+  var runs = List<Run>(), named = Map<Text, Color>()
   for word in words {
-    run = read_run(word, runs) catch problem { fail Invalid { word, problem } }
+    run = read_run(word, named) catch problem { fail Invalid { word, problem } }
+    named[unicode.name_key(run.name)] = run.color
     runs.push(run)
   }
 
   runs
 }
 
-fn read_run(word: Str, earlier: [Run]) -> Run {
+fn read_run(word: Str, named: Map<Text, Color>) -> Run {
   (dye, some(digits)) = word.cut_last(':') else fail Problem.no_count
   number = digits.to_int() else fail Problem.bad_count
   stitches = Count.of(number) else fail Problem.bad_count
 
   (name, definition) = dye.cut('=')
-  known = earlier.first_where(run => run.name == name)?.color
+  known = named.get(unicode.name_key(name))
   color = match definition {
     some(text) => {
       if not is_name(name) { fail Problem.bad_name }
@@ -44,9 +45,13 @@ fn read_run(word: Str, earlier: [Run]) -> Run {
 }
 
 fn is_name(name: Str) -> Bool {
-  not name.is_empty()
-    and name.chars.all(char => unicode.is_letter(char) or char.is_digit() or char == '-')
+  bare = name.char_list().filter(char => not is_mark(char))
+  not bare.is_empty()
+    and bare.all(char => unicode.is_letter(char) or char.is_digit() or char == '-')
 }
+
+// Whether it's an accent or a vowel sign that belongs to the letter before it.
+fn is_mark(char: Char) -> Bool { unicode.category(char) is :nonspacing_mark | :spacing_mark }
 
 fn read_color(text: Str) -> Color {
   color = colors.parse(text) else fail Problem.unknown_color
