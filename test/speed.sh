@@ -1,0 +1,18 @@
+#!/bin/sh
+# Checks that the built program, $PROGRAM, doesn't take the product of two large sizes in time. Each
+# run needs a few seconds at most, and would need many minutes if it did.
+set -eu
+ulimit -t 40
+
+# A lone stitch that creeps through the turns for half of the repeat.
+"$PROGRAM" red:999999 blue:1 --widths 499999 --turn 500002 > report
+grep -Eq '^499999 +speckle +\+2 +1000000 ' report
+
+# Two long colors, and many short ones.
+flecks=$(yes white:1 tan:1 | head -n 20000)
+"$PROGRAM" red:400000 blue:400000 $flecks --widths 20 > report
+grep -q ' 20  stripes, across' report
+
+# Many checkpoints in long colors.
+"$PROGRAM" red:500000 blue:500000 --widths 1 --rows 50000 --out long > report
+tail -n 1 long/width-1-checkpoints.txt | grep -q '^50000  red 99999 of 500000 '
