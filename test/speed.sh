@@ -16,3 +16,14 @@ grep -q ' 20  stripes, across' report
 # Many checkpoints in long colors.
 "$PROGRAM" red:500000 blue:500000 --widths 1 --rows 50000 --out long > report
 tail -n 1 long/width-1-checkpoints.txt | grep -q '^50000  red 99999 of 500000 '
+
+# Every shape of long yarn, in rows that are narrow or wide and that stack or creep either way.
+for colors in 'red:1 blue:199999' 'red:100000 blue:1 red:99999' 'red:99999 tan:1 red:99999 blue:1' \
+    'red:100000 blue:100000' 'red:49999 blue:1 red:49999 blue:1'; do
+  for turn in 99999 100000 100001; do
+    "$PROGRAM" $colors --widths 100000 --turn $turn > report
+    "$PROGRAM" $colors --widths 2 --turn $((turn - 2)) > report
+  done
+
+  "$PROGRAM" $colors --widths 1 --rows 50000 --out long > report
+done
