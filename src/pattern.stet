@@ -156,11 +156,9 @@ fn stands_out(bands: [Band], one_in: Int, counted_stitches: fn(Int) -> Int) -> B
   surplus_by_color.all((_, background) => surplus - background >= 0)
 }
 
-// Counts up from 1, and returns the last number that's accepted, or 0.
+// Returns the largest number from 1 up that's accepted, or 0. Every smaller one has to be too.
 fn largest(limit: Int, accepts: fn(Int) -> Bool) -> Int {
   claim result == 0 or (1 <= result <= limit and accepts(result))
 
-  var number = 0
-  while number < limit and accepts(number + 1) { number += 1 }
-  number
+  limit.partition_point(below => accepts(below + 1))
 }
