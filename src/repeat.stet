@@ -2,6 +2,8 @@
 //
 // It can be shorter than the time that the yarn takes to come round. A sequence may repeat within
 // itself or read the same both ways, and the stitches that differ may all be hidden in turns.
+part repeat_columns
+
 import ./scarf { Scarf, shown }
 
 // Whether the scarf repeats after this many rows, however long it gets, and after no fewer.
@@ -47,26 +49,33 @@ pub fn vertical_repeat(scarf: Scarf) -> Int {
 fn full_cycle(scarf: Scarf) -> Int {
   claim is_cycle(scarf, result) and result <= 2 * scarf.yarn.sequence.size
 
-  size = scarf.yarn.sequence.size
-  2 * (size / size.gcd(2 * scarf.stride()))
+  2 * (scarf.yarn.sequence.size / spacing(scarf))
 }
+
+// The rows that go one way start at places in the sequence that are this many stitches apart.
+fn spacing(scarf: Scarf) -> Int { scarf.yarn.sequence.size.gcd(2 * scarf.stride()) }
 
 fn repeats(scarf: Scarf, rows: Int, cycle: Int) -> Bool {
   require rows >= 0
+  proved require is_cycle(scarf, cycle)
   claim result == repeats_within(scarf, rows, cycle)
 
+  // Any further columns only show what these do, in other rows.
+  columns = min(scarf.width, 2 * spacing(scarf))
   for row in 0..cycle {
-    if not rows_match(scarf, row, row + rows) { return false }
+    if not rows_match(scarf, row, row + rows, columns) { return false }
   }
+
+  proof first_columns_settle_it(scarf, cycle, rows, columns)
 
   true
 }
 
-fn rows_match(scarf: Scarf, first: Int, second: Int) -> Bool {
-  require first >= 0, second >= 0
-  claim result == look_alike(scarf, first, second)
+fn rows_match(scarf: Scarf, first: Int, second: Int, columns: Int) -> Bool {
+  require first >= 0, second >= 0, columns <= scarf.width
+  claim result == begin_alike(scarf, first, second, columns)
 
-  for column in 0..scarf.width {
+  for column in 0..columns {
     (below, above) = (scarf.color_at(first, column), scarf.color_at(second, column))
     if below != above { return false }
   }
