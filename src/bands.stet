@@ -24,10 +24,10 @@ pub fn band_at(yarn: Yarn, position: Int) -> Band {
 
   color = yarn.color_at(position)
   var start = position, end = position + 1
-  while start > 0 and yarn.color_at(start - 1) == color { start -= 1 }
+  while start > 0 and yarn.color_at(start - 1) == color { start = yarn.run_around(start - 1).0 }
 
   // This ends because a yarn has at least two colors.
-  while yarn.color_at(end) == color { end += 1 }
+  while yarn.color_at(end) == color { end = yarn.run_around(end).1 }
 
   Band { color, start, end }
 }

@@ -12,9 +12,11 @@ pub data Run { name: Text, color: Color, stitches: Count }
 pub type Yarn {
   pub readonly runs: List<Run>,
   pub readonly sequence: List<Color>,  // The color of each stitch, once through the runs.
+  edges: List<Int>,  // Where each run starts in the sequence, and the last one ends.
 }
   claim 1 <= @sequence.size <= max_count
   claim @sequence == spelled_out(@runs)
+  claim are_edges_of(@edges, @sequence)
 
 pub table Problem | message: Str {
   one_color       | "the yarn needs at least two different colors"
@@ -29,6 +31,15 @@ pub spec fn spelled_out(runs: [Run]) -> [Color] {
   spelled_out(runs[..runs.size - 1]) + range_list(0, last.stitches).map(_ => last.color)
 }
 
+// Whether the edges span the sequence, and its color never changes between two of them.
+spec fn are_edges_of(edges: [Int], sequence: [Color]) -> Bool {
+  edges.first() == 0 and edges.last() == sequence.size and every next in 1..edges.size {
+    (start, end) = (edges[next - 1], edges[next])
+    0 <= start < end <= sequence.size
+      and every position in start..end { sequence[position] == sequence[start] }
+  }
+}
+
 pub fn Yarn.new(runs: [Run]) -> Yarn {
   claim succeeds
     == (runs.any(run => run.color != runs[0].color) and runs.sum(run => run.stitches) <= max_count)
@@ -37,10 +48,13 @@ pub fn Yarn.new(runs: [Run]) -> Yarn {
   if runs.all(run => run.color == runs[0].color) { fail Problem.one_color }
   if runs.sum(run => Int(run.stitches)) > max_count { fail Problem.too_long }
 
-  var sequence = List<Color>()
-  for run in runs { sequence.grow_by(run.stitches, run.color) }
+  var sequence = List<Color>(), edges: List<Int> = [0]
+  for run in runs {
+    sequence.grow_by(run.stitches, run.color)
+    edges.push(sequence.size)
+  }
 
-  Yarn { runs, sequence }
+  Yarn { runs, sequence, edges }
 }
 
 // Returns the color of a stitch, where the yarn's first is at position 0.
@@ -48,6 +62,17 @@ pub fn Yarn.color_at(self, position: Int) -> Color {
   require position >= 0
 
   @sequence[position % @sequence.size]
+}
+
+// Returns where the run that has this stitch in it starts and ends.
+pub fn Yarn.run_around(self, position: Int) -> (Int, Int) {
+  require position >= 0
+  claim 0 <= result.0 <= position < result.1
+  claim every inside in result.0..result.1 { @color_at(inside) == @color_at(position) }
+
+  offset = position % @sequence.size
+  next = @edges.partition_point(edge => edge <= offset)
+  (position - offset + @edges[next - 1], position - offset + @edges[next])
 }
 
 // The color of a stitch in a yarn that has no beginning or end.
