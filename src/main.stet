@@ -42,8 +42,14 @@ fn run(options: Options) {
       and any survey(surveyed, _, _, _) returned found { surveyed == reported and found == ranked }
   }
 
-  claim before save_width(_, scarf, used, _) {
-    scarf.turn == options.turn and used == Trials(scarf.yarn, options.seed)
+  claim before save_width(_, scarf, used, passed) {
+    scarf.turn == options.turn
+      and used == Trials(scarf.yarn, options.seed)
+      and (passed.rows, passed.uneven) == (options.rows, options.uneven)
+      and any survey(surveyed, _, _, _) returned found {
+        surveyed == scarf.yarn
+          and any place, finding in found { place < options.best and finding.width == scarf.width }
+      }
   }
 
   dyed = Yarn(entry.read_runs(options.colors))
@@ -69,6 +75,8 @@ fn run(options: Options) {
 }
 
 fn save_width(folder: Path, scarf: Scarf, trials: Trials, options: Options) {
+  claim before Scarf.chart(drawn, rows) { drawn == scarf and rows == options.rows }
+  claim before checkpoint_sheet(counted, rows) { counted == scarf and rows == options.rows }
   claim before uneven_chart(drawn, rows, used, unevenness) {
     drawn == scarf and rows == options.rows and used == trials and unevenness == options.uneven
   }

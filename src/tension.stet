@@ -26,9 +26,10 @@ pub fn tolerance(scarf: Scarf, classifier: Classifier, trials: Trials) -> Tolera
   // Whatever the width, it takes each trial's yarn at each level in turn, and works it from the
   // start.
   claim count_intact_rows.calls.size == levels.size * trials_per_level
-  claim before count_intact_rows(_, _, strand) {
+  claim before count_intact_rows(worked, _, strand) {
     done = count_intact_rows.calls.size
-    done < levels.size * trials_per_level
+    worked == scarf
+      and done < levels.size * trials_per_level
       and strand.is_at(
         TrialYarn {
           trials,
