@@ -10,8 +10,16 @@
 - **Should the best width be the most forgiving or the best looking?** It's the most forgiving, so
   flat diamonds can rank above taller ones.
 - **Should a sequence that nearly repeats within itself count as two repeats?** It doesn't. For
-  `red:6 blue:6 red:6 blue:7`, the pattern is judged on all 25 stitches, so some widths that would
-  look like rough diamonds are called speckle or zigzag.
+  `red:12 blue:12 red:12 blue:13`, the pattern is judged on all 49 stitches, so width 25 is called a
+  zigzag and 37 speckle, though both show clear diamonds. Finding those would take a rule for how
+  near is near enough, and rule 6 would have to allow a shift that isn't exact.
+- **Is a checkerboard stripes?** It's called upright stripes, as is any scarf whose colors stack in
+  every second row, even if the rows between disagree. Try `red:1 blue:1 -w 10 --turn 0`. The
+  alternative is to call it speckle unless enough columns are one color.
+- **Should the limits of 1,000,000 be lower?** Nothing within them is refused, though some of it
+  isn't practical. A swatch takes 300 bytes of disk and 4 of memory for each stitch, so the largest
+  runs out of memory. The trials visit every band that a width uses, so widths 1-3000 take nine
+  times as long as 1-1000. A checkpoint may look through every color that was entered.
 - **What should a checkpoint say for two colors that swap at every stitch, as in `red:1 blue:1`?**
   A stitch tight and a stitch loose are then the same place in the yarn, so nothing can tell them
   apart, as rule 5 asks. The sheet shows that you're off, and says that either correction works.
@@ -66,4 +74,4 @@
 - Saving replaces files of the same name, and leaves others in the folder alone.
 - A count, a width, a turn, `--rows` and the whole sequence are each at most 1,000,000, which keeps
   the arithmetic within 64 bits.
-- It exits with 2 for a mistake in the command line, and 1 if it can't save.
+- It exits with 2 for a mistake in the command line, and 1 if it can't save or print.

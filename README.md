@@ -32,9 +32,13 @@ With `--out`, it saves three files for each of the best three widths:
 | `width-28-uneven.ppm` | The same with trial errors in 20% of the colors |
 | `width-28-checkpoints.txt` | Where each row should end, and where it ends if you're tight or loose |
 
-A color is a CSS name or a code, or you can name your own. `--turn` is how many stitches' worth of
-yarn your turning chain uses, and a wrong value changes every answer, so measure it. This saves 120
-rows of just one width, and `--help` lists the other options:
+Enter just one repeat. Two that differ by a stitch count as one long one, and some of its diamonds
+are then missed. A color is a CSS name or a code, or you can name your own. Put quotes around a bare
+code, as in `'#f5ecd7:4'`, or your shell may drop the rest of the line.
+
+`--turn` is how many stitches' worth of yarn your turning chain uses, and a wrong value changes
+every answer, so measure it. This saves 120 rows of just one width, and `--help` lists the other
+options:
 
     tmp/main navy:8 cream=#f5ecd7:4 red:8 cream:4 --turn 2 --widths 21 --rows 120 --out scarf
 
@@ -66,6 +70,8 @@ rows of just one width, and `--help` lists the other options:
   stitch, where tight and loose look alike. An error within those stitches is only tested, and so is
   putting the readings into words and columns. If a color of one stitch is lost or doubled, the
   sheet can't always tell which way you're off.
+- **What's saved.** Any swatch or checkpoints are for one of the `--best` widths, with the ranking's
+  yarn and your `--turn` and `--rows`. That each of those widths is saved is only tested.
 
 The proofs are about the answers that the command gives. They don't say that it always finishes, or
 that a very large swatch fits in memory.
