@@ -65,9 +65,16 @@ pub fn checkpoint(scarf: Scarf, row: Int) -> Checkpoint {
     if nearest_difference(scarf.yarn, position - 1, position + 1) is some(stitches_back) {
       tight.clue = clue(scarf.yarn, position - 1, stitches_back)
       loose.clue = clue(scarf.yarn, position + 1, stitches_back)
+
+      // Each clue is false of the other's stitches.
+      prove not fits(tight, scarf.yarn, planned + 1) and not fits(loose, scarf.yarn, planned - 1)
     } else {
       proof alternates_throughout(scarf.yarn, position - 1)
     }
+  } else {
+    // The counts alone tell them apart.
+    proof has_one_count(tight, loose, scarf.yarn, planned + 1)
+    proof has_one_count(tight, loose, scarf.yarn, planned - 1)
   }
 
   Checkpoint { on_track, tight, loose }
@@ -143,6 +150,10 @@ fn nearest_difference(yarn: Yarn, first: Int, second: Int) -> Int? {
 fn clue(yarn: Yarn, position: Int, stitches_back: Int) -> Clue {
   earlier = position - stitches_back
   Clue { stitches_back, color: if earlier >= 0 { yarn.color_at(earlier) } else { none } }
+}
+
+proof fn has_one_count(a: Reading, b: Reading, yarn: Yarn, last: Int) {
+  claim if fits(a, yarn, last) and fits(b, yarn, last) { counts_alike(a, b) }
 }
 
 // Colors that alternate for a whole sequence do so in every other one too.
