@@ -16,11 +16,10 @@ proof fn first_columns_settle_it(scarf: Scarf, cycle: Int, rows: Int, columns: I
   claim repeats_within(scarf, rows, cycle)
 
   if columns < scarf.width {
+    // Some jump goes no further along the sequence than the spacing.
     (size, pair) = (scarf.yarn.sequence.size, 2 * (scarf.width + scarf.turn))
     found = bezout(size, pair)
-    prove spacing(scarf) % found.divisor == 0
     prove found.divisor <= spacing(scarf)
-    prove is_jump(scarf, 2 * found.times_b, found.divisor)
     prove every row in 0..cycle {
       every column in 0..scarf.width {
         shown(scarf, row, column) == shown(scarf, row + rows, column)
@@ -47,7 +46,6 @@ proof fn stitch_repeats(
 
   if column < 2 * step {
     early = row.floor_mod(cycle)
-    cycles_jump(scarf, cycle, row.floor_div(cycle))
     jump_moves(scarf, row - early, 0, early, column)
     jump_moves(scarf, row - early, 0, early + rows, column)
   } else {
@@ -61,11 +59,6 @@ proof fn stitch_repeats(
     jump_moves(scarf, -jump, -step, row, column - step)
     jump_moves(scarf, -jump, -step, row + rows, column - step)
   }
-}
-
-proof fn cycles_jump(scarf: Scarf, cycle: Int, times: Int) {
-  require is_cycle(scarf, cycle)
-  claim is_jump(scarf, times * cycle, 0)
 }
 
 proof fn jump_moves(scarf: Scarf, jump: Int, step: Int, row: Int, column: Int) {
