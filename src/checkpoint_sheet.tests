@@ -1,5 +1,5 @@
-import ./helpers { Dye, Sample, SmallTurn, Width, read_table, yarn_of }
-import ./scarf { Turn }
+import ./helpers { Dye, Sample, SmallTurns, Width, read_table, yarn_for, yarn_of }
+import ./turns { Turn, Turns }
 
 // Returns the table's lines, each as its row number and its readings: on track, tight and loose.
 fn table_of(sheet: Str) -> List<List<Text>> {
@@ -9,7 +9,7 @@ fn table_of(sheet: Str) -> List<List<Text>> {
 
 fn sheet_of(colors: Str, width: Count, turn: Turn, rows: Count) -> Text {
   dyed = yarn_of(colors)
-  checkpoint_sheet(Scarf { yarn: dyed, width, turn }, rows)
+  checkpoint_sheet(Scarf { yarn: dyed, width, turns: Turns.both(turn) }, rows)
 }
 
 fn first_tight_and_loose(colors: Str, width: Count) -> (Text, Text) {
@@ -66,16 +66,16 @@ fn is_what_she_sees(cell: Str, made: [Dye]) -> Bool {
   }
 }
 
-fn expect_only_the_right_column_fits(sample: Sample, width: Count, turn: Turn) {
+fn expect_only_the_right_column_fits(sample: Sample, width: Count, turns: Turns) {
   dyed = sample.yarn()
-  sheet = checkpoint_sheet(Scarf { yarn: dyed, width, turn }, 10)
-  strand = sample.unwound(10 * (width + turn) + 40)
+  sheet = checkpoint_sheet(Scarf { yarn: dyed, width, turns }, 10)
+  strand = sample.unwound(yarn_for(width, turns, 10) + 40)
   is_alternating = strand[2..] == strand[..strand.size - 2]
   table = table_of(sheet)
   expect table.map(line => line[0]) == List.filled_by(10, row => "{row + 1}")
   for row, line in table {
     for (column, drift) in [(1, 0), (2, -1), (3, 1)] {
-      used = row * (width + turn) + width + drift
+      used = yarn_for(width, turns, row) + width + drift
       if used == 0 { continue }
       fitting = [1, 2, 3].filter(other => is_what_she_sees(line[other], strand[..used]))
       if is_alternating and fitting == [2, 3] and drift != 0 {
@@ -90,9 +90,9 @@ fn expect_only_the_right_column_fits(sample: Sample, width: Count, turn: Turn) {
 test "the sheet tells her whether she's on track, tight or loose" (
   sample: Sample,
   width: Width,
-  turn: SmallTurn,
+  turns: SmallTurns,
 ) {
-  expect_only_the_right_column_fits(sample, width, turn)
+  expect_only_the_right_column_fits(sample, width, turns)
 }
 
 // Generated yarns seldom have several lone stitches in a row.
@@ -109,7 +109,7 @@ test "it does so for every short yarn of lone stitches" {
         after: after.map(dye => (dye, 1)),
       }
 
-      expect_only_the_right_column_fits(sample, 1, 0)
+      expect_only_the_right_column_fits(sample, 1, Turns.both(0))
       expect_each_error_is_read_rightly(sample)
     }
   }
@@ -125,7 +125,7 @@ test "a color that lasts a stitch too long at the end of a row reads as tight" {
 // sheet wherever a row could end after that.
 fn expect_each_error_is_read_rightly(sample: Sample) {
   (dyed, rows) = (sample.yarn(), 2 * sample.size() + 4)
-  table = table_of(checkpoint_sheet(Scarf { yarn: dyed, width: 1, turn: 0 }, rows))
+  table = table_of(checkpoint_sheet(Scarf { yarn: dyed, width: 1, turns: Turns.both(0) }, rows))
   even = sample.unwound(2 * rows)
   is_alternating = even[2..] == even[..even.size - 2]
   var end = 0

@@ -1,7 +1,7 @@
 // What the last stitch of each row should be, and what it is if the work has drifted.
 import colors { Color }
 import ./bands { band_at }
-import ./scarf { Scarf }
+import ./scarf { Scarf, used_before }
 import ./yarn { Yarn }
 
 // A stitch as the crocheter can count it, such as the third of six reds that follow blue.
@@ -26,7 +26,7 @@ pub fn checkpoint(scarf: Scarf, row: Int) -> Checkpoint {
   require row >= 0
 
   // Where the row's last stitch should be in the yarn, after the earlier rows and their turns.
-  spec planned = row * (scarf.width + scarf.turn) + scarf.width - 1
+  spec planned = used_before(scarf, row) + scarf.width - 1
   claim result.on_track.color == scarf.color_at(row, scarf.last_column(row))
   claim describes(result.on_track, scarf.yarn, planned)
   claim describes(result.loose, scarf.yarn, planned + 1)

@@ -1,4 +1,4 @@
-import ./helpers { Dye, Sample, SmallTurn, Width }
+import ./helpers { Dye, Sample, SmallTurns, Width, yarn_for }
 
 // Looks back over the stitches that were made, as the crocheter would.
 fn count_back(made: [Dye]) -> (Color, Int, Color?) {
@@ -14,18 +14,16 @@ fn seen(reading: Reading) -> (Color, Int, Color?) {
 test "a checkpoint matches the work, whether it's right or a stitch off" (
   sample: Sample,
   width: Width,
-  turn: SmallTurn,
+  turns: SmallTurns,
 ) {
   dyed = sample.yarn()
-  strand = sample.unwound(10 * (width + turn) + 1)
-  var used = 0
+  strand = sample.unwound(yarn_for(width, turns, 10) + 1)
   for row in 0..10 {
-    used += width
-    found = checkpoint(Scarf { yarn: dyed, width, turn }, row)
+    used = yarn_for(width, turns, row) + width
+    found = checkpoint(Scarf { yarn: dyed, width, turns }, row)
     expect seen(found.on_track) == count_back(strand[..used])
     expect seen(found.loose) == count_back(strand[..used + 1])
     expect found.tight.map(tight => seen(tight))
       == if used > 1 { count_back(strand[..used - 1]) } else { none }
-    used += turn
   }
 }

@@ -2,12 +2,12 @@
 // only for claims.
 import colors { Color }
 import ./bands { Band }
-import ./scarf { Scarf, shown }
+import ./scarf { Scarf, shown, used_before, used_by_two_rows }
 import ./yarn { Yarn, whole_repeats_apart }
 
 // Whether two rows use a whole number of the yarn's repeats, and then `shift` stitches more.
 pub spec fn is_shift(scarf: Scarf, period: Int, shift: Int) -> Bool {
-  scarf.yarn.repeats_every(period) and (2 * (scarf.width + scarf.turn) - shift) % period == 0
+  scarf.yarn.repeats_every(period) and (used_by_two_rows(scarf) - shift) % period == 0
 }
 
 // Whether each row is the row two below it, moved sideways by `shift`. The odd rows move one way,
@@ -93,9 +93,9 @@ proof fn stitch_slides(scarf: Scarf, period: Int, shift: Int, row: Int, column: 
   spec from = column + if row % 2 == 0 { shift } else { -shift }
   claim if row >= 0 { shown(scarf, row + 2, column) == shown(scarf, row, from) }
 
-  stride = scarf.width + scarf.turn
   worked = if row % 2 == 0 { from } else { scarf.width - 1 - from }
-  whole_repeats_apart(scarf.yarn, period, row * stride + worked, (2 * stride - shift) / period)
+  per_pair = (used_by_two_rows(scarf) - shift) / period
+  whole_repeats_apart(scarf.yarn, period, used_before(scarf, row) + worked, per_pair)
 }
 
 pub proof fn long_bands_draw_diagonals(scarf: Scarf, period: Int, shift: Int) {
@@ -142,12 +142,11 @@ proof fn comes_into_view(scarf: Scarf, period: Int, shift: Int, position: Int, o
   claim 0 <= place.row <= 2 * period and place.row % 2 == 0 and 0 <= place.column < shift.abs()
   claim shown(scarf, place.row, place.column + offset) == scarf.yarn.endless(position + offset)
 
-  stride = scarf.width + scarf.turn
   pairs = place.row / 2
-  per_pair = (2 * stride - shift) / period
+  per_pair = (used_by_two_rows(scarf) - shift) / period
   laps = position.floor_div(period) + if shift > 0 { 0 } else { 1 }
   prove pairs * shift + place.column == position - laps * period
-  prove 2 * stride == shift + per_pair * period
+  prove used_by_two_rows(scarf) == shift + per_pair * period
   whole_repeats_apart(scarf.yarn, period, position + offset, pairs * per_pair - laps)
 }
 

@@ -1,6 +1,7 @@
 // Yarns for the tests of every module.
 import colors { Color }
 import ./entry
+import ./turns { Turns }
 import ./yarn { Run, Yarn }
 
 pub fn yarn_of(text: Str) -> Yarn { Yarn(entry.read_runs(text.words().map(word => "{word}"))) }
@@ -46,10 +47,17 @@ pub fn Sample.unwound(self, size: Int) -> List<Dye> {
 }
 
 pub type Width = Int where 1 <= it <= 40
-pub type SmallTurn = Int where 0 <= it <= 4
+pub type SmallTurns = Turns where it.first <= 4 and it.second <= 4
+
+pub fn turns_of(text: Str) -> Turns { Turns.read(text) else panic("not turns: {text}") }
+
+// The plain model of the yarn that some rows use, each with the turn after it.
+pub fn yarn_for(width: Int, turns: Turns, rows: Int) -> Int {
+  rows * width + rows.ceil_div(2) * turns.first + rows / 2 * turns.second
+}
 
 // The plain model of a scarf: a hook that moves one stitch at a time, and turns at each edge.
-pub fn crochet(strand: [Dye], width: Int, turn: Int, rows: Int) -> List<List<Color>> {
+pub fn crochet(strand: [Dye], width: Int, turns: Turns, rows: Int) -> List<List<Color>> {
   var chart = List<List<Color>>(), used = 0, is_returning = false
   for _ in 0..rows {
     var row = List<Color>()
@@ -59,7 +67,7 @@ pub fn crochet(strand: [Dye], width: Int, turn: Int, rows: Int) -> List<List<Col
     }
 
     chart.push(row)
-    used += turn
+    used += if is_returning { turns.second } else { turns.first }
     is_returning = not is_returning
   }
 
@@ -67,9 +75,9 @@ pub fn crochet(strand: [Dye], width: Int, turn: Int, rows: Int) -> List<List<Col
 }
 
 // Returns the first shift at which a long scarf matches itself.
-pub fn plain_repeat(sample: Sample, width: Int, turn: Int) -> Int {
+pub fn plain_repeat(sample: Sample, width: Int, turns: Turns) -> Int {
   height = 4 * sample.size()
-  chart = crochet(sample.unwound(height * (width + turn)), width, turn, height)
+  chart = crochet(sample.unwound(yarn_for(width, turns, height)), width, turns, height)
   var shift = 1
   while chart[shift..] != chart[..height - shift] { shift += 1 }
   shift

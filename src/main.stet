@@ -5,11 +5,12 @@ import system
 import ./checkpoint_sheet { checkpoint_sheet }
 import ./entry
 import ./report { report }
-import ./scarf { Scarf, Turn }
+import ./scarf { Scarf }
 import ./survey { survey }
 import ./swatch { write_ppm }
 import ./tension { uneven_chart }
 import ./trials { Percent, Trials }
+import ./turns { Turns }
 import ./widths { Widths }
 import ./yarn { Count, Yarn }
 
@@ -17,33 +18,36 @@ import ./yarn { Count, Yarn }
 // with the number of stitches that it lasts, as in: navy:12 cream=#f5ecd7:6 firebrick:12
 data Options {
   colors: List<Text>,
-  widths: Widths,        // the stitches in a row to try, as in 20-40
-  turn: Turn = 1,        // how many stitches' worth of yarn each turn uses
-  seed: Int = 1,         // chooses the set of trial errors
-  out: cli.File?,        // save swatches and checkpoints for the best widths in this folder
-  best: Count = 3,       // how many widths to save
-  rows: Count = 80,      // how many rows they cover
+  widths: Widths,  // the stitches in a row to try, as in 20-40
+  turns: Turns = Turns.both(1),  // the stitches of yarn in a turn, or after odd and even rows
+  seed: Int = 1,  // chooses the set of trial errors
+  out: cli.File?,  // save swatches and checkpoints for the best widths in this folder
+  best: Count = 3,  // how many widths to save
+  rows: Count = 80,  // how many rows they cover
   uneven: Percent = 20,  // the percentage of colors that are a stitch off in the uneven swatch
 }
 
 Options is cli.Cli {
-  colors as "COLOR:STITCHES", widths as "-w --widths FROM-TO", out as "-o --out FOLDER"
+  colors as "COLOR:STITCHES",
+  widths as "-w --widths FROM-TO",
+  turns as "--turn N|A,B",
+  out as "-o --out FOLDER"
 }
 
 fn run(options: Options) {
   // What's printed and saved is worked out for the scarf and the trials that she asked for.
   claim before Trials.new(_, seed) { seed == options.seed }
-  claim before survey(surveyed, widths, turn, used) {
-    widths == options.widths and turn == options.turn and used == Trials(surveyed, options.seed)
+  claim before survey(surveyed, widths, turns, used) {
+    widths == options.widths and turns == options.turns and used == Trials(surveyed, options.seed)
   }
 
-  claim before report(reported, turn, ranked) {
-    turn == options.turn
+  claim before report(reported, turns, ranked) {
+    turns == options.turns
       and any survey(surveyed, _, _, _) returned found { surveyed == reported and found == ranked }
   }
 
   claim before save_width(_, scarf, used, passed) {
-    scarf.turn == options.turn
+    scarf.turns == options.turns
       and used == Trials(scarf.yarn, options.seed)
       and (passed.rows, passed.uneven) == (options.rows, options.uneven)
       and any survey(surveyed, _, _, _) returned found {
@@ -54,15 +58,15 @@ fn run(options: Options) {
 
   dyed = Yarn(entry.read_runs(options.colors))
   trials = Trials(dyed, options.seed)
-  findings = survey(dyed, options.widths, options.turn, trials)
-  var text = report(dyed, options.turn, findings)
+  findings = survey(dyed, options.widths, options.turns, trials)
+  var text = report(dyed, options.turns, findings)
   if options.out?.path() is some(folder) {
     best = findings.first_items(options.best)
     io.make_folders(folder)
     for finding in best {
       save_width(
         folder,
-        Scarf { yarn: dyed, width: finding.width, turn: options.turn },
+        Scarf { yarn: dyed, width: finding.width, turns: options.turns },
         trials,
         options,
       )

@@ -1,6 +1,8 @@
 // These tests run the real main on a simulated machine.
 import server/scenarios { CommandResult, read_file_bytes, run_command, write_file }
-import ./helpers { Sample, SmallTurn, Width, crochet, plain_repeat, read_swatch, read_table }
+import ./helpers {
+  Sample, SmallTurns, Width, crochet, plain_repeat, read_swatch, read_table, turns_of, yarn_for,
+}
 import ./model { PlainYarn, plain_tolerance, plain_trial }
 
 fn with_tool(scene: fn()) { scenarios.run(main, autostart: false, scene) }
@@ -18,20 +20,31 @@ test "it ranks the widths" with scenarios {
   })
 }
 
+const two_turns_report: [u8] = embed "../test/golden/two_turns.txt"
+
+test "it ranks them with a turn for each edge" with scenarios {
+  with_tool(() => {
+    result = run_command("navy:12 wheat:6 firebrick:12 -w 26-31 --turn 2,1")
+    expect (result.exit_code, result.stdout.bytes, result.stderr) == (0, two_turns_report, "")
+    expect run_command("navy:12 wheat:6 firebrick:12 -w 26-32 --turn 1,1").stdout.bytes
+      == sample_report
+  })
+}
+
 // Runs the command, and returns the cells that it prints for each width.
 fn printed_findings(command: Str) -> List<List<Text>> {
   (_, some(rest)) = run_command(command).stdout.cut_text("intact\n") else panic("no table")
   read_table(rest.cut_text("\n\n").0)
 }
 
-test "the printed repeat is that of the scarf, with the turn that was asked for" (
+test "the printed repeat is that of the scarf, with the turns that were asked for" (
   sample: Sample,
   width: Width,
-  turn: SmallTurn,
+  turns: SmallTurns,
 ) with scenarios {
   with_tool(() => {
-    cells = printed_findings("{sample.typed()} -w {width} --turn {turn}")[0]
-    expect (cells[0], cells[3]) == ("{width}", "{plain_repeat(sample, width, turn)}")
+    cells = printed_findings("{sample.typed()} -w {width} --turn {turns}")[0]
+    expect (cells[0], cells[3]) == ("{width}", "{plain_repeat(sample, width, turns)}")
   })
 }
 
@@ -53,7 +66,7 @@ test "every width is measured with the trials of --seed" with scenarios {
     expect findings.map(cells => cells[0]).sorted() == ["11", "12", "13"]
     for cells in findings {
       width = cells[0].to_int() else panic("not a width")
-      (survives, intact_rows) = plain_tolerance(sample, width, 2, seed)
+      (survives, intact_rows) = plain_tolerance(sample, width, Turns.both(2), seed)
       expect cells[4..] == ["{survives}%", "{(F64(intact_rows) / 650.0).to_fixed(1)}%"]
     }
   })
@@ -65,7 +78,7 @@ test "each pattern is named, with diamonds first, then stripes and then speckle"
     var kinds = List<Text>(), names = Set<Text>()
     for cells in printed_findings("red:6 white:6 blue:6 -w 5-19") {
       width = cells[0].to_int() else panic("not a width")
-      shift = model.shift(width, 1)
+      shift = model.shift(width, Turns.both(1))
       name = match model.pattern(width, shift) {
         :diamonds => "diamonds"
         :zigzag => "stripes, zigzag"
@@ -108,7 +121,7 @@ test "it saves swatches of the best widths" with scenarios {
     for width in 13..=19 {
       path = "a/b/width-{width}.ppm"
       if width is 15 | 17 {
-        expect read_swatch(saved(path), width, 9) == crochet(strand, width, 2, 9)
+        expect read_swatch(saved(path), width, 9) == crochet(strand, width, Turns.both(2), 9)
       } else {
         expect read_file_bytes(path) is none
       }
@@ -133,24 +146,25 @@ fn expect_uneven(
   path: Str,
   sample: Sample,
   width: Int,
-  turn: Int,
+  turns: Turns,
   rows: Int,
   seed: Int,
   unevenness: Int,
 ) {
-  strand = plain_trial(sample, seed, 0, unevenness, rows * (width + turn))
+  strand = plain_trial(sample, seed, 0, unevenness, yarn_for(width, turns, rows))
   expect read_swatch(saved(path), width, rows)
-    == crochet(strand.map(stitch => stitch.dye), width, turn, rows)
+    == crochet(strand.map(stitch => stitch.dye), width, turns, rows)
 }
 
 test "each uneven swatch is made from the one trial yarn of --seed and --uneven" with scenarios {
   sample = Sample { before: [(:blue, 1)], red: 3, white: 2, after: [] }
-  (seed, unevenness, turn) = each((7, 50, 2), (-3, 100, 0), (2, 9, 3))
+  (seed, unevenness, typed) = each((7, 50, "2"), (-3, 100, "0"), (2, 9, "3"), (7, 50, "0,3"))
+  turns = turns_of(typed)
   with_tool(() => {
-    options = "--turn {turn} --seed {seed} --uneven {unevenness}"
+    options = "--turn {typed} --seed {seed} --uneven {unevenness}"
     expect run_command("{sample.typed()} -w 9-10 --rows 30 {options} -o a").exit_code == 0
     for width in [9, 10] {
-      expect_uneven("a/width-{width}-uneven.ppm", sample, width, turn, 30, seed, unevenness)
+      expect_uneven("a/width-{width}-uneven.ppm", sample, width, turns, 30, seed, unevenness)
     }
   })
 }
@@ -159,7 +173,7 @@ test "by default, it has 80 rows and errors in a fifth of the colors" with scena
   sample = Sample { before: [], red: 1, white: 2, after: [] }
   with_tool(() => {
     expect run_command("{sample.typed()} -w 9 -o a").exit_code == 0
-    expect_uneven("a/width-9-uneven.ppm", sample, 9, 1, 80, 1, 20)
+    expect_uneven("a/width-9-uneven.ppm", sample, 9, Turns.both(1), 80, 1, 20)
   })
 }
 
@@ -187,6 +201,19 @@ test "the checkpoints allow for --turn, and cover --rows" with scenarios {
   })
 }
 
+test "the checkpoints and the planned swatch allow for a turn at each edge" with scenarios {
+  strand = Sample { before: [], red: 6, white: 7, after: [] }.unwound(30)
+  with_tool(() => {
+    expect run_command("red:6 white:7 -w 5 --turn 0,1 --rows 4 --out a").exit_code == 0
+    sheet = saved("a/width-5-checkpoints.txt").utf8_lossy()
+    expect sheet.lines()[2]
+      == "A turn uses 0 stitches of it after an odd row, and 1 stitch after an even row."
+    expect read_table(sheet).last_items(4).map(line => line[1])
+      == ["red 5 of 6", "white 4 of 7", "red 3 of 6", "white 2 of 7"]
+    expect read_swatch(saved("a/width-5.ppm"), 5, 4) == crochet(strand, 5, turns_of("0,1"), 4)
+  })
+}
+
 test "saving replaces its own files, and leaves others alone" with scenarios {
   with_tool(() => {
     expect run_command("red:6 blue:6 -w 8 --rows 5 --out a").stdout.ends_with("the best 1 in a.\n")
@@ -208,8 +235,9 @@ test "it fails if it can't save" with scenarios {
 test "a bad option is explained" with scenarios {
   with_tool(() => {
     expect run_command("red:6 blue:6") == refusal("--widths is needed (see --help)")
-    expect run_command("red:6 blue:6 -w 9 --turn -1")
-      == refusal("--turn must be 0 to 1000000 (see --help)")
+    expect run_command("red:3 blue:3 -w 5 -o a --turn {each("-1", "0,1,2", "1,", "0,1000001")}")
+      == refusal("--turn must be 0 to 1000000, or two such whole numbers, as in 0,1 (see --help)")
+    expect read_file_bytes("a/width-5.ppm") is none
   })
 }
 

@@ -1,8 +1,9 @@
 // A plain model of the rules in NOTES.md, which counts stitches one at a time. It calls none of the
 // code that it checks.
 import random
-import ./helpers { Dye, Sample }
+import ./helpers { Dye, Sample, yarn_for }
 import ./pattern { Pattern }
+import ./turns { Turns }
 
 // A stitch, with the length of its band and how many stitches of that band come before it.
 data Stitch { dye: Dye, band_length: Int, offset: Int }
@@ -27,8 +28,8 @@ pub fn PlainYarn.new(sample: Sample) -> PlainYarn {
 }
 
 // Returns the shortest move that accounts for two rows, going forward if there's a tie.
-pub fn PlainYarn.shift(self, width: Int, turn: Int) -> Int {
-  var shift = 2 * (width + turn)
+pub fn PlainYarn.shift(self, width: Int, turns: Turns) -> Int {
+  var shift = yarn_for(width, turns, 2)
   while (shift - @stitches.size).abs() < shift.abs() { shift -= @stitches.size }
   shift
 }
@@ -90,9 +91,10 @@ pub fn plain_trial(
 }
 
 // Returns the level that a width survives, and how many of its 65,000 rows stay in pattern.
-pub fn plain_tolerance(sample: Sample, width: Int, turn: Int, seed: Int) -> (Int, Int) {
-  (dyed, stride) = (PlainYarn(sample), width + turn)
-  planned = dyed.shift(width, turn)
+pub fn plain_tolerance(sample: Sample, width: Int, turns: Turns, seed: Int) -> (Int, Int) {
+  dyed = PlainYarn(sample)
+  starts = List.filled_by(53, row => yarn_for(width, turns, row))
+  planned = dyed.shift(width, turns)
   pattern = dyed.pattern(width, planned)
   safe_shifts = List.filled_by(201, index => index - 100).filter(shift => {
     dyed.pattern(width, shift) == pattern and (pattern is :across or shift.sign() == planned.sign())
@@ -102,10 +104,10 @@ pub fn plain_tolerance(sample: Sample, width: Int, turn: Int, seed: Int) -> (Int
   for level in [1, 2, 3, 5, 7, 10, 15, 20, 30, 40, 50, 70, 100] {
     var intact = 0
     for trial in 0..100 {
-      strand = plain_trial(sample, seed, trial, level, 52 * stride)
+      strand = plain_trial(sample, seed, trial, level, starts[52])
       for row in 2..52 {
-        advance = strand[row * stride].place - strand[(row - 2) * stride].place
-        if safe_shifts.has(planned + advance - 2 * stride) { intact += 1 }
+        advance = strand[starts[row]].place - strand[starts[row - 2]].place
+        if safe_shifts.has(planned + advance - starts[2]) { intact += 1 }
       }
     }
 

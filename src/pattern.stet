@@ -74,7 +74,7 @@ pub fn Classifier.new(yarn: Yarn) -> Classifier {
 pub fn Classifier.shift(self, scarf: Scarf) -> Int {
   claim if @is_for(scarf.yarn) { is_shift(scarf, @period, result) }
 
-  ahead = 2 * scarf.stride() % @period
+  ahead = scarf.round_trip() % @period
   if 2 * ahead > @period { ahead - @period } else { ahead }
 }
 

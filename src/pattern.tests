@@ -1,11 +1,12 @@
-import ./helpers { Sample, SmallTurn, Width, crochet, yarn_of }
+import ./helpers { Sample, SmallTurns, Width, crochet, yarn_for, yarn_of }
 import ./model { PlainYarn }
+import ./turns { Turns }
 import ./yarn { Count }
 
 fn look(colors: Str, width: Count) -> (Pattern, Int) {
   dyed = yarn_of(colors)
   classifier = Classifier(dyed)
-  scarf = Scarf { yarn: dyed, width, turn: 1 }
+  scarf = Scarf { yarn: dyed, width, turns: Turns.both(1) }
   (classifier.pattern_of(scarf), classifier.shift(scarf))
 }
 
@@ -77,10 +78,10 @@ test "every width and shift gets the pattern that the rules give" (sample: Sampl
   }
 }
 
-test "the shift is the shortest move" (sample: Sample, width: Width, turn: SmallTurn) {
+test "the shift is the shortest move" (sample: Sample, width: Width, turns: SmallTurns) {
   dyed = sample.yarn()
-  expect Classifier(dyed).shift(Scarf { yarn: dyed, width, turn })
-    == PlainYarn(sample).shift(width, turn)
+  expect Classifier(dyed).shift(Scarf { yarn: dyed, width, turns })
+    == PlainYarn(sample).shift(width, turns)
 }
 
 test "flecks on a background are only diamonds if they join up" {
@@ -94,12 +95,12 @@ test "how the yarn is entered makes no difference" (width: Width) {
     == look("red:6 blue:7", width)
 }
 
-test "the charts of small yarns show what they're said to" (sample: Sample, turn: SmallTurn) {
+test "the charts of small yarns show what they're said to" (sample: Sample, turns: SmallTurns) {
   dyed = sample.yarn()
   classifier = Classifier(dyed)
   for width in 1..=40 {
-    shift = classifier.shift(Scarf { yarn: dyed, width, turn })
-    chart = crochet(sample.unwound(8 * (width + turn)), width, turn, 8)
+    shift = classifier.shift(Scarf { yarn: dyed, width, turns })
+    chart = crochet(sample.unwound(yarn_for(width, turns, 8)), width, turns, 8)
 
     // The two sets of rows slide in opposite directions, by just the shift.
     for row in 0..6 {

@@ -4,7 +4,7 @@
 // itself or read the same both ways, and the stitches that differ may all be hidden in turns.
 part repeat_columns
 
-import ./scarf { Scarf, shown }
+import ./scarf { Scarf, shown, used_before, used_by_two_rows }
 
 // Whether the scarf repeats after this many rows, however long it gets, and after no fewer.
 pub spec fn is_exact_repeat(scarf: Scarf, rows: Int) -> Bool {
@@ -53,7 +53,7 @@ fn full_cycle(scarf: Scarf) -> Int {
 }
 
 // The rows that go one way start at places in the sequence that are this many stitches apart.
-fn spacing(scarf: Scarf) -> Int { scarf.yarn.sequence.size.gcd(2 * scarf.stride()) }
+fn spacing(scarf: Scarf) -> Int { scarf.yarn.sequence.size.gcd(scarf.round_trip()) }
 
 fn repeats(scarf: Scarf, rows: Int, cycle: Int) -> Bool {
   require rows >= 0
@@ -92,7 +92,7 @@ spec fn repeats_within(scarf: Scarf, rows: Int, height: Int) -> Bool {
 }
 
 spec fn is_cycle(scarf: Scarf, rows: Int) -> Bool {
-  rows > 0 and rows % 2 == 0 and rows * (scarf.width + scarf.turn) % scarf.yarn.sequence.size == 0
+  rows > 0 and rows % 2 == 0 and used_before(scarf, rows) % scarf.yarn.sequence.size == 0
 }
 
 proof fn comes_round(scarf: Scarf, cycle: Int, row: Int) {

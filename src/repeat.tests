@@ -1,10 +1,10 @@
-import ./helpers { Sample, SmallTurn, Width, plain_repeat, yarn_of }
-import ./scarf { Turn }
+import ./helpers { Sample, SmallTurns, Width, plain_repeat, yarn_of }
+import ./turns { Turn, Turns }
 import ./yarn { Count }
 
 fn repeat_of(colors: Str, width: Count, turn: Turn) -> Int {
   dyed = yarn_of(colors)
-  vertical_repeat(Scarf { yarn: dyed, width, turn })
+  vertical_repeat(Scarf { yarn: dyed, width, turns: Turns.both(turn) })
 }
 
 test repeat_of {
@@ -20,8 +20,8 @@ test repeat_of {
 test "it's the first shift at which a long scarf matches itself" (
   sample: Sample,
   width: Width,
-  turn: SmallTurn,
+  turns: SmallTurns,
 ) {
   dyed = sample.yarn()
-  expect vertical_repeat(Scarf { yarn: dyed, width, turn }) == plain_repeat(sample, width, turn)
+  expect vertical_repeat(Scarf { yarn: dyed, width, turns }) == plain_repeat(sample, width, turns)
 }

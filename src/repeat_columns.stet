@@ -7,7 +7,7 @@ spec fn begin_alike(scarf: Scarf, first: Int, second: Int, columns: Int) -> Bool
 
 // Whether going up `jump` rows keeps the direction, and goes `step` stitches along the sequence.
 spec fn is_jump(scarf: Scarf, jump: Int, step: Int) -> Bool {
-  jump % 2 == 0 and (jump * (scarf.width + scarf.turn) - step) % scarf.yarn.sequence.size == 0
+  jump % 2 == 0 and (used_before(scarf, jump) - step) % scarf.yarn.sequence.size == 0
 }
 
 proof fn first_columns_settle_it(scarf: Scarf, cycle: Int, rows: Int, columns: Int) {
@@ -17,7 +17,7 @@ proof fn first_columns_settle_it(scarf: Scarf, cycle: Int, rows: Int, columns: I
 
   if columns < scarf.width {
     // Some jump goes no further along the sequence than the spacing.
-    (size, pair) = (scarf.yarn.sequence.size, 2 * (scarf.width + scarf.turn))
+    (size, pair) = (scarf.yarn.sequence.size, used_by_two_rows(scarf))
     found = bezout(size, pair)
     prove found.divisor <= spacing(scarf)
     prove every row in 0..cycle {

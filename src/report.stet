@@ -1,18 +1,27 @@
 // The text that the command prints.
 import unicode
-import ./scarf { Turn }
 import ./survey { Finding }
+import ./turns { Turns }
 import ./yarn { Yarn }
 
-pub fn report(yarn: Yarn, turn: Turn, ranked: [Finding]) -> Text {
+pub fn report(yarn: Yarn, turns: Turns, ranked: [Finding]) -> Text {
   require not ranked.is_empty()
 
-  "{describe_yarn(yarn, turn)}\n{findings_table(ranked)}\n{legend}\n\n{verdict(ranked[0])}\n"
+  "{describe_yarn(yarn, turns)}\n{findings_table(ranked)}\n{legend}\n\n{verdict(ranked[0])}\n"
 }
 
-pub fn describe_yarn(yarn: Yarn, turn: Turn) -> Text {
+pub fn describe_yarn(yarn: Yarn, turns: Turns) -> Text {
   runs = yarn.runs.map(run => "{run.stitches} {run.name}").join(", ")
-  "Yarn: {runs} ({stitches(yarn.sequence.size)})\nEach turn uses {stitches(turn)} of it.\n"
+  "Yarn: {runs} ({stitches(yarn.sequence.size)})\n{describe_turns(turns)}\n"
+}
+
+fn describe_turns(turns: Turns) -> Text {
+  (odd, even) = (stitches(turns.first), stitches(turns.second))
+  if turns.first == turns.second {
+    "Each turn uses {odd} of it."
+  } else {
+    "A turn uses {odd} of it after an odd row, and {even} after an even row."
+  }
 }
 
 fn stitches(count: Int) -> Text { count.with_noun("stitch", "stitches") }

@@ -1,15 +1,24 @@
 // A yarn laid back and forth at an even tension. Rows count from 0, and columns count from the
 // edge where the first row begins.
 import colors { Color }
-import ./yarn { Count, Yarn, max_count }
+import ./turns { Turns }
+import ./yarn { Count, Yarn }
 
-// The stitches' worth of yarn that's spent between two rows, and doesn't show.
-pub type Turn = Int where 0 <= it <= max_count
-
-pub data Scarf { yarn: read Yarn, width: Count, turn: Turn }
+pub data Scarf { yarn: read Yarn, width: Count, turns: Turns }
 
 // Returns the yarn that a row uses, along with its turn.
-pub fn Scarf.stride(self) -> Int { @width + @turn }
+pub fn Scarf.stride(self, row: Int) -> Int { @width + @turns.after(row) }
+
+// Returns the yarn that a row and the next use, along with their turns.
+pub fn Scarf.round_trip(self) -> Int { @stride(0) + @stride(1) }
+
+// Returns how far along the yarn a row starts.
+pub fn Scarf.start(self, row: Int) -> Int {
+  require row >= 0
+  claim result == used_before(self, row)
+
+  row / 2 * @round_trip() + if row % 2 == 0 { 0 } else { @stride(0) }
+}
 
 // Returns the column that a row ends in.
 pub fn Scarf.last_column(self, row: Int) -> Int {
@@ -20,7 +29,7 @@ pub fn Scarf.last_column(self, row: Int) -> Int {
 pub fn Scarf.position(self, row: Int, column: Int) -> Int {
   require row >= 0, 0 <= column < @width
 
-  row * @stride() + if row % 2 == 0 { column } else { @width - 1 - column }
+  @start(row) + if row % 2 == 0 { column } else { @width - 1 - column }
 }
 
 pub proof fn starts_with_the_yarn(scarf: Scarf) { claim scarf.position(0, 0) == 0 }
@@ -37,13 +46,24 @@ pub proof fn turns_at_the_edge(scarf: Scarf, row: Int) {
   require 0 <= row < Int.max_value()
 
   spec edge = if row % 2 == 0 { scarf.width - 1 } else { 0 }
-  claim scarf.position(row + 1, edge) == scarf.position(row, edge) + scarf.turn + 1
+  spec turn = if row % 2 == 0 { scarf.turns.first } else { scarf.turns.second }
+  claim scarf.position(row + 1, edge) == scarf.position(row, edge) + turn + 1
+}
+
+pub spec fn used_by_two_rows(scarf: Scarf) -> Int {
+  2 * scarf.width + scarf.turns.first + scarf.turns.second
+}
+
+// The yarn that has gone into the earlier rows and their turns.
+pub spec fn used_before(scarf: Scarf, row: Int) -> Int {
+  row.floor_div(2) * used_by_two_rows(scarf)
+    + if row % 2 == 0 { 0 } else { scarf.width + scarf.turns.first }
 }
 
 // The color of a stitch in an endless scarf.
 pub spec fn shown(scarf: Scarf, row: Int, column: Int) -> Color {
   worked = if row % 2 == 0 { column } else { scarf.width - 1 - column }
-  position = row * (scarf.width + scarf.turn) + worked
+  position = used_before(scarf, row) + worked
   scarf.yarn.sequence[position.floor_mod(scarf.yarn.sequence.size)]
 }
 

@@ -1,4 +1,4 @@
-import ./helpers { Dye, Sample, SmallTurn, Width, crochet, yarn_of }
+import ./helpers { Dye, Sample, SmallTurns, Width, crochet, turns_of, yarn_for, yarn_of }
 
 fn letters(scarf: Scarf, rows: Count) -> List<Text> {
   scarf.chart(rows)
@@ -7,13 +7,24 @@ fn letters(scarf: Scarf, rows: Count) -> List<Text> {
 
 test "rows go back and forth, and a turn uses up yarn" {
   dyed = yarn_of("red:2 white:3")
-  expect letters(Scarf { yarn: dyed, width: 4, turn: 0 }, 3) == ["rr..", ".rr.", "..rr"]
-  expect letters(Scarf { yarn: dyed, width: 4, turn: 1 }, 3) == ["rr..", "..rr", "rr.."]
-  expect letters(Scarf { yarn: dyed, width: 4, turn: 2 }, 3) == ["rr..", "...r", "...r"]
+  expect letters(Scarf { yarn: dyed, width: 4, turns: Turns.both(0) }, 3)
+    == ["rr..", ".rr.", "..rr"]
+  expect letters(Scarf { yarn: dyed, width: 4, turns: Turns.both(1) }, 3)
+    == ["rr..", "..rr", "rr.."]
+  expect letters(Scarf { yarn: dyed, width: 4, turns: Turns.both(2) }, 3)
+    == ["rr..", "...r", "...r"]
 }
 
-test "the chart is what a hook would make" (sample: Sample, width: Width, turn: SmallTurn) {
+test "each edge has its own turn" {
+  dyed = yarn_of("red:2 white:3")
+  expect letters(Scarf { yarn: dyed, width: 4, turns: turns_of("0,1") }, 4)
+    == ["rr..", ".rr.", ".rr.", "rr.."]
+  expect letters(Scarf { yarn: dyed, width: 4, turns: turns_of("1,0") }, 4)
+    == ["rr..", "..rr", ".rr.", ".rr."]
+}
+
+test "the chart is what a hook would make" (sample: Sample, width: Width, turns: SmallTurns) {
   dyed = sample.yarn()
-  expect Scarf { yarn: dyed, width, turn }.chart(12)
-    == crochet(sample.unwound(12 * (width + turn)), width, turn, 12)
+  expect Scarf { yarn: dyed, width, turns }.chart(12)
+    == crochet(sample.unwound(yarn_for(width, turns, 12)), width, turns, 12)
 }

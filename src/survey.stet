@@ -2,9 +2,10 @@
 import ./diagonals { colors_slide, has_diagonals, has_lasting_edge, slides_by }
 import ./pattern { Classifier, Pattern, diamonds_are_real }
 import ./repeat { is_exact_repeat, vertical_repeat }
-import ./scarf { Scarf, Turn }
+import ./scarf { Scarf }
 import ./tension { Tolerance, tolerance }
 import ./trials { Trials }
+import ./turns { Turns }
 import ./widths { Widths }
 import ./yarn { Count, Yarn }
 
@@ -17,18 +18,18 @@ pub data Finding {
 }
 
 // Returns a finding for each width, with the best first.
-pub fn survey(yarn: Yarn, widths: Widths, turn: Turn, trials: Trials) -> List<Finding> {
+pub fn survey(yarn: Yarn, widths: Widths, turns: Turns, trials: Trials) -> List<Finding> {
   claim result.size == widths.widest - widths.narrowest + 1
   claim every width in widths.narrowest..=widths.widest {
     any finding in result { finding.width == width }
   }
 
   claim every finding in result {
-    finding == examine(Scarf { yarn, width: finding.width, turn }, Classifier(yarn), trials)
+    finding == examine(Scarf { yarn, width: finding.width, turns }, Classifier(yarn), trials)
   }
 
   claim every finding in result {
-    is_true_of(finding, Scarf { yarn, width: finding.width, turn })
+    is_true_of(finding, Scarf { yarn, width: finding.width, turns })
   }
 
   claim every lower in 0..result.size {
@@ -37,7 +38,7 @@ pub fn survey(yarn: Yarn, widths: Widths, turn: Turn, trials: Trials) -> List<Fi
 
   classifier = Classifier(yarn)
   findings = List.filled_by(widths.widest - widths.narrowest + 1, index => {
-    examine(Scarf { yarn, width: widths.narrowest + index, turn }, classifier, trials)
+    examine(Scarf { yarn, width: widths.narrowest + index, turns }, classifier, trials)
   })
 
   findings.sorted_by(finding => rank_key(finding))

@@ -2,7 +2,7 @@ import ./helpers { yarn_of }
 
 fn findings_of(colors: Str, narrowest: Count, widest: Count) -> List<Finding> {
   dyed = yarn_of(colors)
-  survey(dyed, Widths { narrowest, widest }, 1, Trials(dyed, 1))
+  survey(dyed, Widths { narrowest, widest }, Turns.both(1), Trials(dyed, 1))
 }
 
 test "diamonds come first, then stripes, and then speckle from the narrowest" {

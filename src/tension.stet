@@ -4,7 +4,7 @@
 // row two below, which change its shift.
 import colors { Color }
 import ./pattern { Classifier }
-import ./scarf { Scarf }
+import ./scarf { Scarf, used_before }
 import ./trials { Percent, Strand, TrialYarn, Trials, shows_its_yarn }
 import ./yarn { Count }
 
@@ -61,10 +61,10 @@ fn summarize(intact_by_level: [Int]) -> Tolerance {
 fn count_intact_rows(scarf: Scarf, classifier: Classifier, take strand: Strand) -> Int {
   planned = classifier.shift(scarf)
   var gained_two_below = strand.gained, intact = 0
-  strand.work(scarf.stride())
+  strand.work(scarf.stride(0))
   var gained_below = strand.gained
-  for _ in 0..rows_per_trial {
-    strand.work(scarf.stride())
+  for row in 1..=rows_per_trial {
+    strand.work(scarf.stride(row))
 
     // An extra stitch in a band leaves the work one stitch less far along the sequence.
     actual = planned - (strand.gained - gained_two_below)
@@ -98,9 +98,9 @@ pub fn uneven_chart(
   var strand = trials.strand(0, unevenness), chart = List<List<Color>>()
   for row in 0..rows {
     // Each earlier row has used its width and its turn.
-    invariant strand.is_at(yarn, row * (scarf.width + scarf.turn))
+    invariant strand.is_at(yarn, used_before(scarf, row))
 
-    spec start = row * (scarf.width + scarf.turn)
+    spec start = used_before(scarf, row)
     var stitches = List<Color>()
     for worked in 0..scarf.width {
       invariant stitches.size == worked
@@ -113,7 +113,7 @@ pub fn uneven_chart(
 
     if row % 2 == 1 { stitches.reverse() }
     chart.push(stitches)
-    strand.work(scarf.turn)
+    strand.work(scarf.turns.after(row))
   }
 
   chart
@@ -124,6 +124,6 @@ pub fn uneven_chart(
 spec fn is_row_of(stitches: [Color], yarn: TrialYarn, scarf: Scarf, row: Int) -> Bool {
   stitches.size == scarf.width and every column, color in stitches {
     worked = if row % 2 == 0 { column } else { scarf.width - 1 - column }
-    yarn.has_color(row * (scarf.width + scarf.turn) + worked, color)
+    yarn.has_color(used_before(scarf, row) + worked, color)
   }
 }

@@ -1,9 +1,10 @@
-import ./helpers { Sample, SmallTurn, Width, crochet, yarn_of }
+import ./helpers { Sample, SmallTurns, Width, crochet, turns_of, yarn_for, yarn_of }
 import ./model { plain_tolerance, plain_trial }
+import ./turns { Turns }
 
 fn tolerance_of(colors: Str, width: Count) -> Tolerance {
   dyed = yarn_of(colors)
-  tolerance(Scarf { yarn: dyed, width, turn: 1 }, Classifier(dyed), Trials(dyed, 1))
+  tolerance(Scarf { yarn: dyed, width, turns: Turns.both(1) }, Classifier(dyed), Trials(dyed, 1))
 }
 
 // Two rows of upright stripes have six bands here. They all come out right in 94% of rows at an
@@ -52,39 +53,49 @@ test "intact rows match a count from the stitches" (trial: u8, unevenness: Perce
     if lowest <= shift <= highest { expected += 1 }
   }
 
-  scarf = Scarf { yarn: dyed, width, turn: 1 }
+  scarf = Scarf { yarn: dyed, width, turns: Turns.both(1) }
   expect count_intact_rows(scarf, Classifier(dyed), trials.strand(trial, unevenness)) == expected
 }
 
 test "with no errors, the trial scarf is the planned one" (
   sample: Sample,
   width: Width,
-  turn: SmallTurn,
+  turns: SmallTurns,
 ) {
   dyed = sample.yarn()
-  expect uneven_chart(Scarf { yarn: dyed, width, turn }, 12, Trials(dyed, 1), 0)
-    == crochet(sample.unwound(12 * (width + turn)), width, turn, 12)
+  expect uneven_chart(Scarf { yarn: dyed, width, turns }, 12, Trials(dyed, 1), 0)
+    == crochet(sample.unwound(yarn_for(width, turns, 12)), width, turns, 12)
 }
 
 test "with errors, it follows its trial yarn stitch for stitch, turns included" (
   sample: Sample,
   width: Width,
-  turn: SmallTurn,
+  turns: SmallTurns,
   seed: Int,
   unevenness: Percent,
 ) {
   dyed = sample.yarn()
-  strand = plain_trial(sample, seed, 0, unevenness, 12 * (width + turn)).map(stitch => stitch.dye)
-  expect uneven_chart(Scarf { yarn: dyed, width, turn }, 12, Trials(dyed, seed), unevenness)
-    == crochet(strand, width, turn, 12)
+  strand =
+    plain_trial(sample, seed, 0, unevenness, yarn_for(width, turns, 12)).map(stitch => stitch.dye)
+  expect uneven_chart(Scarf { yarn: dyed, width, turns }, 12, Trials(dyed, seed), unevenness)
+    == crochet(strand, width, turns, 12)
 }
 
 test "a tolerance is what the plain trials give, to the row" {
-  // These are diamonds each way, upright stripes, a zigzag and a wide scarf. A lone blue can vanish
-  // altogether.
+  // These are diamonds each way, upright stripes, a zigzag and a wide scarf, and then three with
+  // a turn for each edge. A lone blue can vanish altogether.
   sample = Sample { before: [(:blue, 1)], red: 7, white: 6, after: [(:red, 4)] }
-  (width, turn, seed) = each((15, 2, 1), (19, 0, -5), (8, 1, 2), (7, 3, 99), (54, 1, 1))
-  dyed = sample.yarn()
-  found = tolerance(Scarf { yarn: dyed, width, turn }, Classifier(dyed), Trials(dyed, seed))
-  expect (found.survives, found.intact_rows) == plain_tolerance(sample, width, turn, seed)
+  (width, typed, seed) = each(
+    (15, "2", 1),
+    (19, "0", -5),
+    (8, "1", 2),
+    (7, "3", 99),
+    (54, "1", 1),
+    (17, "0,1", 1),
+    (14, "0,9", 3),
+    (14, "9,0", 3),
+  )
+  (dyed, turns) = (sample.yarn(), turns_of(typed))
+  found = tolerance(Scarf { yarn: dyed, width, turns }, Classifier(dyed), Trials(dyed, seed))
+  expect (found.survives, found.intact_rows) == plain_tolerance(sample, width, turns, seed)
 }
