@@ -42,7 +42,8 @@ pub fn checkpoint_sheet(scarf: Scarf, rows: Count) -> Text {
     ])
   }
 
-  heading = "Checkpoints for a width of {scarf.width}\n{describe_yarn(scarf.yarn, scarf.turns)}"
+  opening = describe_yarn(scarf.yarn, scarf.turns, scarf.stitch)
+  heading = "Checkpoints for a width of {scarf.width}\n{opening}"
   var advice = "{instructions}\n"
   if has_far_clue { advice += "\n{clue_note}\n" }
   if is_alternating { advice += "\n{alternating_note}\n" }

@@ -1,6 +1,7 @@
 // Yarns for the tests of every module.
 import colors { Color }
 import ./entry
+import ./scarf { Stitch }
 import ./turns { Turns }
 import ./yarn { Run, Yarn }
 
@@ -75,11 +76,12 @@ pub fn crochet(strand: [Dye], width: Int, turns: Turns, rows: Int) -> List<List<
 }
 
 // Returns the first shift at which a long scarf matches itself.
-pub fn plain_repeat(sample: Sample, width: Int, turns: Turns) -> Int {
+pub fn plain_repeat(sample: Sample, width: Int, turns: Turns, stitch: Stitch) -> Int {
   height = 4 * sample.size()
   chart = crochet(sample.unwound(yarn_for(width, turns, height)), width, turns, height)
-  var shift = 1
-  while chart[shift..] != chart[..height - shift] { shift += 1 }
+  step = if stitch is :moss { 2 } else { 1 }
+  var shift = step
+  while chart[shift..] != chart[..height - shift] { shift += step }
   shift
 }
 

@@ -5,7 +5,7 @@ import system
 import ./checkpoint_sheet { checkpoint_sheet }
 import ./entry
 import ./report { report }
-import ./scarf { Scarf }
+import ./scarf { Scarf, Stitch }
 import ./survey { survey }
 import ./swatch { write_ppm }
 import ./tension { uneven_chart }
@@ -20,6 +20,7 @@ data Options {
   colors: List<Text>,
   widths: Widths,  // the stitches in a row to try, as in 20-40
   turns: Turns = Turns.both(1),  // the stitches of yarn in a turn, or after odd and even rows
+  stitch: Stitch = :plain,  // in moss, a single crochet and its chain count as one stitch
   seed: Int = 1,  // chooses the set of trial errors
   out: cli.File?,  // save swatches and checkpoints for the best widths in this folder
   best: Count = 3,  // how many widths to save
@@ -31,26 +32,30 @@ Options is cli.Cli {
   colors as "COLOR:STITCHES",
   widths as "-w --widths FROM-TO",
   turns as "--turn N|A,B",
+  stitch as "--stitch",
   out as "-o --out FOLDER"
 }
 
 fn run(options: Options) {
   // What's printed and saved is worked out for the scarf and the trials that she asked for.
   claim before Trials.new(_, seed) { seed == options.seed }
-  claim before survey(surveyed, widths, turns, used) {
-    widths == options.widths and turns == options.turns and used == Trials(surveyed, options.seed)
+  claim before survey(surveyed, widths, turns, stitch, used) {
+    (widths, turns, stitch) == (options.widths, options.turns, options.stitch)
+      and used == Trials(surveyed, options.seed)
   }
 
-  claim before report(reported, turns, ranked) {
-    turns == options.turns
-      and any survey(surveyed, _, _, _) returned found { surveyed == reported and found == ranked }
+  claim before report(reported, turns, stitch, ranked) {
+    (turns, stitch) == (options.turns, options.stitch)
+      and any survey(surveyed, _, _, _, _) returned found {
+        surveyed == reported and found == ranked
+      }
   }
 
   claim before save_width(_, scarf, used, passed) {
-    scarf.turns == options.turns
+    (scarf.turns, scarf.stitch) == (options.turns, options.stitch)
       and used == Trials(scarf.yarn, options.seed)
       and (passed.rows, passed.uneven) == (options.rows, options.uneven)
-      and any survey(surveyed, _, _, _) returned found {
+      and any survey(surveyed, _, _, _, _) returned found {
         surveyed == scarf.yarn
           and any place, finding in found { place < options.best and finding.width == scarf.width }
       }
@@ -58,15 +63,15 @@ fn run(options: Options) {
 
   dyed = Yarn(entry.read_runs(options.colors))
   trials = Trials(dyed, options.seed)
-  findings = survey(dyed, options.widths, options.turns, trials)
-  var text = report(dyed, options.turns, findings)
+  findings = survey(dyed, options.widths, options.turns, options.stitch, trials)
+  var text = report(dyed, options.turns, options.stitch, findings)
   if options.out?.path() is some(folder) {
     best = findings.first_items(options.best)
     io.make_folders(folder)
     for finding in best {
       save_width(
         folder,
-        Scarf { yarn: dyed, width: finding.width, turns: options.turns },
+        Scarf { yarn: dyed, width: finding.width, turns: options.turns, stitch: options.stitch },
         trials,
         options,
       )

@@ -37,14 +37,15 @@ fn printed_findings(command: Str) -> List<List<Text>> {
   read_table(rest.cut_text("\n\n").0)
 }
 
-test "the printed repeat is that of the scarf, with the turns that were asked for" (
+test "the printed repeat is that of the scarf, with the turns and stitch that were asked for" (
   sample: Sample,
   width: Width,
   turns: SmallTurns,
+  stitch: Stitch,
 ) with scenarios {
   with_tool(() => {
-    cells = printed_findings("{sample.typed()} -w {width} --turn {turns}")[0]
-    expect (cells[0], cells[3]) == ("{width}", "{plain_repeat(sample, width, turns)}")
+    cells = printed_findings("{sample.typed()} -w {width} --turn {turns} --stitch {stitch.name}")[0]
+    expect (cells[0], cells[3]) == ("{width}", "{plain_repeat(sample, width, turns, stitch)}")
   })
 }
 
@@ -55,6 +56,14 @@ test "each turn gives its own repeat" with scenarios {
     })
 
     expect repeats == ["6", "18", "18", "2"]
+  })
+}
+
+test "rows that are all alike repeat after one in plain, and two in moss" with scenarios {
+  (stitch, repeat) = each(("plain", "1"), ("moss", "2"))
+  with_tool(() => {
+    expect printed_findings("red:1 blue:1 red:3 -w 6 --turn 1,2 --stitch {stitch}")
+      == [["6", "stripes, upright", "0", repeat, "1%", "52.3%"]]
   })
 }
 
@@ -214,6 +223,14 @@ test "the checkpoints and the planned swatch allow for a turn at each edge" with
   })
 }
 
+test "the report and the checkpoints say that it's moss, after the turn" with scenarios {
+  with_tool(() => {
+    lines = "\nEach turn uses 1 stitch of it.\nWorked in moss stitch.\n\n"
+    expect run_command("red:3 blue:3 -w 5 --stitch moss --rows 2 -o a").stdout.contains(lines)
+    expect saved("a/width-5-checkpoints.txt").contains(lines)
+  })
+}
+
 test "saving replaces its own files, and leaves others alone" with scenarios {
   with_tool(() => {
     expect run_command("red:6 blue:6 -w 8 --rows 5 --out a").stdout.ends_with("the best 1 in a.\n")
@@ -237,6 +254,8 @@ test "a bad option is explained" with scenarios {
     expect run_command("red:6 blue:6") == refusal("--widths is needed (see --help)")
     expect run_command("red:3 blue:3 -w 5 -o a --turn {each("-1", "0,1,2", "1,", "0,1000001")}")
       == refusal("--turn must be 0 to 1000000, or two such whole numbers, as in 0,1 (see --help)")
+    expect run_command("red:3 blue:3 -w 5 -o a --stitch granny")
+      == refusal("--stitch has to be one of plain, moss (see --help)")
     expect read_file_bytes("a/width-5.ppm") is none
   })
 }

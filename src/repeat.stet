@@ -60,6 +60,8 @@ fn repeats(scarf: Scarf, rows: Int, cycle: Int) -> Bool {
   proved require is_cycle(scarf, cycle)
   claim result == repeats_within(scarf, rows, cycle)
 
+  if scarf.stitch is :moss and rows % 2 == 1 { return false }
+
   // Any further columns only show what these do, in other rows.
   columns = min(scarf.width, 2 * spacing(scarf))
   for row in 0..cycle {
@@ -83,7 +85,9 @@ fn rows_match(scarf: Scarf, first: Int, second: Int, columns: Int) -> Bool {
   true
 }
 
+// Whether two rows line up, and have the same colors.
 spec fn look_alike(scarf: Scarf, first: Int, second: Int) -> Bool {
+  if scarf.stitch is :moss and (first % 2 == 0) != (second % 2 == 0) { return false }
   every column in 0..scarf.width { shown(scarf, first, column) == shown(scarf, second, column) }
 }
 

@@ -1,4 +1,5 @@
 import ./helpers { Sample, SmallTurns, Width, plain_repeat, yarn_of }
+import ./scarf { Stitch }
 import ./turns { Turn, Turns }
 import ./yarn { Count }
 
@@ -21,7 +22,26 @@ test "it's the first shift at which a long scarf matches itself" (
   sample: Sample,
   width: Width,
   turns: SmallTurns,
+  stitch: Stitch,
 ) {
   dyed = sample.yarn()
-  expect vertical_repeat(Scarf { yarn: dyed, width, turns }) == plain_repeat(sample, width, turns)
+  expect vertical_repeat(Scarf { yarn: dyed, width, turns, stitch })
+    == plain_repeat(sample, width, turns, stitch)
+}
+
+// Generated scarves seldom have an odd repeat, which is where moss differs.
+test "it's exact for every small scarf, in either stitch and with any two turns" {
+  sample = Sample { before: [], red: each(1..=3), white: each(1..=3), after: [] }
+  dyed = sample.yarn()
+  for width in 1..=7 {
+    for first in 0..sample.size() {
+      for second in 0..sample.size() {
+        turns = Turns { first, second }
+        for stitch in Stitch.all {
+          expect vertical_repeat(Scarf { yarn: dyed, width, turns, stitch })
+            == plain_repeat(sample, width, turns, stitch)
+        }
+      }
+    }
+  }
 }

@@ -12,6 +12,7 @@ spec fn is_jump(scarf: Scarf, jump: Int, step: Int) -> Bool {
 
 proof fn first_columns_settle_it(scarf: Scarf, cycle: Int, rows: Int, columns: Int) {
   require is_cycle(scarf, cycle), columns == min(scarf.width, 2 * spacing(scarf))
+  require scarf.stitch is :plain or rows % 2 == 0
   require every row in 0..cycle { begin_alike(scarf, row, row + rows, columns) }
   claim repeats_within(scarf, rows, cycle)
 

@@ -1,18 +1,21 @@
 // The text that the command prints.
 import unicode
+import ./scarf { Stitch }
 import ./survey { Finding }
 import ./turns { Turns }
 import ./yarn { Yarn }
 
-pub fn report(yarn: Yarn, turns: Turns, ranked: [Finding]) -> Text {
+pub fn report(yarn: Yarn, turns: Turns, stitch: Stitch, ranked: [Finding]) -> Text {
   require not ranked.is_empty()
 
-  "{describe_yarn(yarn, turns)}\n{findings_table(ranked)}\n{legend}\n\n{verdict(ranked[0])}\n"
+  opening = describe_yarn(yarn, turns, stitch)
+  "{opening}\n{findings_table(ranked)}\n{legend}\n\n{verdict(ranked[0])}\n"
 }
 
-pub fn describe_yarn(yarn: Yarn, turns: Turns) -> Text {
+pub fn describe_yarn(yarn: Yarn, turns: Turns, stitch: Stitch) -> Text {
   runs = yarn.runs.map(run => "{run.stitches} {run.name}").join(", ")
-  "Yarn: {runs} ({stitches(yarn.sequence.size)})\n{describe_turns(turns)}\n"
+  worked = if stitch is :moss { "Worked in moss stitch.\n" } else { "" }
+  "Yarn: {runs} ({stitches(yarn.sequence.size)})\n{describe_turns(turns)}\n{worked}"
 }
 
 fn describe_turns(turns: Turns) -> Text {

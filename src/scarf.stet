@@ -4,7 +4,11 @@ import colors { Color }
 import ./turns { Turns }
 import ./yarn { Count, Yarn }
 
-pub data Scarf { yarn: read Yarn, width: Count, turns: Turns }
+// In moss, a single crochet and its chain count as one stitch, and each row sits half a stitch over
+// from the one below.
+pub type Stitch = plain | moss
+
+pub data Scarf { yarn: read Yarn, width: Count, turns: Turns, stitch: Stitch = :plain }
 
 // Returns the yarn that a row uses, along with its turn.
 pub fn Scarf.stride(self, row: Int) -> Int { @width + @turns.after(row) }

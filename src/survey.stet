@@ -2,7 +2,7 @@
 import ./diagonals { colors_slide, has_diagonals, has_lasting_edge, slides_by }
 import ./pattern { Classifier, Pattern, diamonds_are_real }
 import ./repeat { is_exact_repeat, vertical_repeat }
-import ./scarf { Scarf }
+import ./scarf { Scarf, Stitch }
 import ./tension { Tolerance, tolerance }
 import ./trials { Trials }
 import ./turns { Turns }
@@ -18,18 +18,25 @@ pub data Finding {
 }
 
 // Returns a finding for each width, with the best first.
-pub fn survey(yarn: Yarn, widths: Widths, turns: Turns, trials: Trials) -> List<Finding> {
+pub fn survey(
+  yarn: Yarn,
+  widths: Widths,
+  turns: Turns,
+  stitch: Stitch,
+  trials: Trials,
+) -> List<Finding> {
   claim result.size == widths.widest - widths.narrowest + 1
   claim every width in widths.narrowest..=widths.widest {
     any finding in result { finding.width == width }
   }
 
   claim every finding in result {
-    finding == examine(Scarf { yarn, width: finding.width, turns }, Classifier(yarn), trials)
+    finding
+      == examine(Scarf { yarn, width: finding.width, turns, stitch }, Classifier(yarn), trials)
   }
 
   claim every finding in result {
-    is_true_of(finding, Scarf { yarn, width: finding.width, turns })
+    is_true_of(finding, Scarf { yarn, width: finding.width, turns, stitch })
   }
 
   claim every lower in 0..result.size {
@@ -38,7 +45,7 @@ pub fn survey(yarn: Yarn, widths: Widths, turns: Turns, trials: Trials) -> List<
 
   classifier = Classifier(yarn)
   findings = List.filled_by(widths.widest - widths.narrowest + 1, index => {
-    examine(Scarf { yarn, width: widths.narrowest + index, turns }, classifier, trials)
+    examine(Scarf { yarn, width: widths.narrowest + index, turns, stitch }, classifier, trials)
   })
 
   findings.sorted_by(finding => rank_key(finding))
