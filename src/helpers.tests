@@ -102,3 +102,29 @@ pub fn read_swatch(ppm: [u8], width: Int, rows: Int) -> List<List<Color>> {
     colors.rgb(pixels[at], pixels[at + 1], pixels[at + 2])
   }))
 }
+
+// Cuts a moss swatch into each stitch's 20 by 10 pixels, by row and then by column. The rest of the
+// picture has to be pure white.
+pub fn read_moss_tiles(ppm: [u8], width: Int, rows: Int) -> List<List<List<Color>>> {
+  across = 20 * width + 10
+  bytes = ppm.strip_prefix("P6\n{across} {10 * rows}\n255\n") else panic("the wrong header")
+  expect bytes.size == 3 * across * 10 * rows
+  pixels = bytes.chunks(3).map(pixel => colors.rgb(pixel[0], pixel[1], pixel[2]))
+  var tiles = List.filled(rows, List.filled(width, List<Color>()))
+  for at, pixel in pixels {
+    row = rows - 1 - at / across / 10
+    from_right = across - 1 - at % across - if row % 2 == 0 { 0 } else { 10 }
+    if 0 <= from_right < 20 * width {
+      tiles[row][from_right / 20].push(pixel)
+    } else {
+      expect pixel == colors.rgb(255, 255, 255)
+    }
+  }
+
+  tiles
+}
+
+// Reads a moss swatch back into a chart, from the middle pixel of each stitch.
+pub fn read_moss_swatch(ppm: [u8], width: Int, rows: Int) -> List<List<Color>> {
+  read_moss_tiles(ppm, width, rows).map(row => row.map(tile => tile[5 * 20 + 10]))
+}

@@ -85,21 +85,23 @@ fn run(options: Options) {
 
 fn save_width(folder: Path, scarf: Scarf, trials: Trials, options: Options) {
   claim before Scarf.chart(drawn, rows) { drawn == scarf and rows == options.rows }
+  claim before write_ppm(_, stitch, _) { stitch == scarf.stitch }
   claim before checkpoint_sheet(counted, rows) { counted == scarf and rows == options.rows }
   claim before uneven_chart(drawn, rows, used, unevenness) {
     drawn == scarf and rows == options.rows and used == trials and unevenness == options.uneven
   }
 
-  save_swatch("{folder}/width-{scarf.width}.ppm", scarf.chart(options.rows))
+  save_swatch("{folder}/width-{scarf.width}.ppm", scarf.chart(options.rows), scarf.stitch)
   save_swatch(
     "{folder}/width-{scarf.width}-uneven.ppm",
     uneven_chart(scarf, options.rows, trials, options.uneven),
+    scarf.stitch,
   )
   io.save("{folder}/width-{scarf.width}-checkpoints.txt", checkpoint_sheet(scarf, options.rows))
 }
 
-fn save_swatch(path: Path, chart: [List<Color>]) {
-  io.save_with(path, add => write_ppm(chart, add))
+fn save_swatch(path: Path, chart: [List<Color>], stitch: Stitch) {
+  io.save_with(path, add => write_ppm(chart, stitch, add))
 }
 
 fn report_error(exit_code: u8, message: Str) -> u8 {

@@ -1,7 +1,8 @@
 // These tests run the real main on a simulated machine.
 import server/scenarios { CommandResult, read_file_bytes, run_command, write_file }
 import ./helpers {
-  Sample, SmallTurns, Width, crochet, plain_repeat, read_swatch, read_table, turns_of, yarn_for,
+  Sample, SmallTurns, Width, crochet, plain_repeat, read_moss_swatch, read_swatch, read_table,
+  turns_of, yarn_for,
 }
 import ./model { PlainYarn, plain_tolerance, plain_trial }
 
@@ -175,6 +176,18 @@ test "each uneven swatch is made from the one trial yarn of --seed and --uneven"
     for width in [9, 10] {
       expect_uneven("a/width-{width}-uneven.ppm", sample, width, turns, 30, seed, unevenness)
     }
+  })
+}
+
+test "both swatches are drawn in moss" with scenarios {
+  (sample, turns) = (Sample { before: [(:blue, 2)], red: 3, white: 4, after: [] }, turns_of("0,1"))
+  uneven = plain_trial(sample, 1, 0, 20, 90).map(stitch => stitch.dye)
+  with_tool(() => {
+    expect run_command("{sample.typed()} -w 8 --stitch moss --turn 0,1 --rows 9 -o a").exit_code
+      == 0
+    expect read_moss_swatch(saved("a/width-8.ppm"), 8, 9)
+      == crochet(sample.unwound(90), 8, turns, 9)
+    expect read_moss_swatch(saved("a/width-8-uneven.ppm"), 8, 9) == crochet(uneven, 8, turns, 9)
   })
 }
 

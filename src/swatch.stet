@@ -1,9 +1,10 @@
 // Draws a chart as a binary PPM. The first row is at the bottom and runs from right to left, as a
 // right-handed crocheter would see it.
 import colors { Color }
+import ./scarf { Stitch }
 
 // The shadows that make a stitch look like a V of yarn.
-const stitch: List<Text> = [
+const plain_tile: List<Text> = [
   ".  .::.  .",
   ".   ::   .",
   ".   ::   .",
@@ -16,30 +17,63 @@ const stitch: List<Text> = [
   ".::.  .::.",
 ]
 
-table brightness_percent(shadow: u8) -> Int {
+// A single crochet and its chain make one wider V.
+const moss_tile: List<Text> = [
+  ":.     ..::..     .:",
+  ":.      .::.      .:",
+  ":.       ..       .:",
+  ":.                .:",
+  ":.                .:",
+  ":.                .:",
+  "::.              .::",
+  "::..            ..::",
+  ":::..          ..:::",
+  ":::::..........:::::",
+]
+
+// How much of a pixel is the yarn's own color. The rest is shade.
+table color_percent(shadow: u8) -> Int {
   ':'  => 76
   '.'  => 89
   else => 100
 }
 
-pub fn write_ppm<E>(chart: [List<Color>], add: fn([u8]) fails E) {
+pub fn write_ppm<E>(chart: [List<Color>], stitch: Stitch, add: fn([u8]) fails E) {
   require not chart.is_empty(), every row in chart { row.size == chart[0].size }
 
-  add("P6\n{chart[0].size * stitch[0].size} {chart.size * stitch.size}\n255\n")
-  for row in reverse chart {
-    for shadows in stitch { add(scan_line(row, shadows)) }
+  (tile, spare_pixels) = match stitch {
+    :plain => (plain_tile, 0)
+    :moss => (moss_tile, moss_tile[0].size / 2)
+  }
+
+  margin = List.filled(3 * spare_pixels, u8(255))
+  add("P6\n{chart[0].size * tile[0].size + spare_pixels} {chart.size * tile.size}\n255\n")
+  for index, row in reverse chart {
+    for shadows in tile {
+      if index % 2 == 0 { add(margin) }
+      add(scan_line(row, stitch, shadows))
+      if index % 2 == 1 { add(margin) }
+    }
   }
 }
 
-fn scan_line(row: [Color], shadows: Str) -> List<u8> {
+fn scan_line(row: [Color], stitch: Stitch, shadows: Str) -> List<u8> {
   var pixels = List<u8>()
   for color in reverse row {
+    shade = if stitch is :moss and hides_shadows(color) { 255 } else { 0 }
     for shadow in shadows.bytes {
+      percent = color_percent(shadow)
       for channel in [color.red(), color.green(), color.blue()] {
-        pixels.push(u8(Int(channel) * brightness_percent(shadow) / 100))
+        pixels.push(u8((Int(channel) * percent + shade * (100 - percent)) / 100))
       }
     }
   }
 
   pixels
+}
+
+// Stitches that look as dark as navy or black are shaded with white, so that they can be counted.
+// The eye is most sensitive to green, and least to blue.
+fn hides_shadows(color: Color) -> Bool {
+  (3 * Int(color.red()) + 6 * Int(color.green()) + Int(color.blue())) / 10 < 64
 }

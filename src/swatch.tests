@@ -1,23 +1,46 @@
-import ./helpers { Sample, Width, crochet, read_swatch }
+import ./helpers { Sample, Width, crochet, read_moss_swatch, read_moss_tiles, read_swatch }
 import ./turns { Turns }
 
 test "a swatch shows every stitch, in its place and its color" (sample: Sample, width: Width) {
   chart = crochet(sample.unwound(5 * (width + 1)), width, Turns.both(1), 5)
   var ppm = List<u8>()
-  write_ppm(chart, piece => ppm.extend(piece))
+  write_ppm(chart, :plain, piece => ppm.extend(piece))
   expect read_swatch(ppm, width, 5) == chart
 }
 
 test "every pixel is its own stitch's color, at most a quarter darker" {
   (first, second) = (colors.rgb(200, 100, 0), colors.rgb(0, 40, 240))
   var ppm = List<u8>()
-  write_ppm([[first, second], [second, second]], piece => ppm.extend(piece))
+  write_ppm([[first, second], [second, second]], :plain, piece => ppm.extend(piece))
   pixels = ppm.strip_prefix("P6\n20 20\n255\n") else panic("the wrong header")
   for y in 0..20 {
     for x in 0..20 {
       color = if x >= 10 and y >= 10 { first } else { second }
       for channel, full in [color.red(), color.green(), color.blue()] {
         expect 3 * Int(full) / 4 <= pixels[3 * (20 * y + x) + channel] <= full
+      }
+    }
+  }
+}
+
+test "a moss swatch sets each row half a stitch over" (sample: Sample, width: Width) {
+  rows = each(1, 4)
+  chart = crochet(sample.unwound(rows * (width + 1)), width, Turns.both(1), rows)
+  var ppm = List<u8>()
+  write_ppm(chart, :moss, piece => ppm.extend(piece))
+  expect read_moss_swatch(ppm, width, rows) == chart
+}
+
+test "moss stitches can be counted, in navy and in every gray from black to white" {
+  grays = List.filled_by(256, level => colors.rgb(u8(level), u8(level), u8(level)))
+  for color in grays + [colors.rgb(0, 0, 128)] {
+    var ppm = List<u8>()
+    write_ppm([[color]], :moss, piece => ppm.extend(piece))
+    tile = read_moss_tiles(ppm, 1, 1)[0][0]
+    expect 2 * tile.count(pixel => pixel == color) > tile.size
+    for line in tile.chunks(20) {
+      for edge in [line[0], line[19]] {
+        expect 16 <= (Int(edge.green()) - color.green()).abs() <= 64
       }
     }
   }
