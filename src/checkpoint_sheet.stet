@@ -54,10 +54,9 @@ pub fn checkpoint_sheet(scarf: Scarf, rows: Count) -> Text {
 type Labels { names: Map<u32, Text>, band_counts: Map<u32, Int> }
 
 fn Labels.new(yarn: Yarn) -> Labels {
-  var names = Map<u32, Text>(), band_counts = Map<u32, Int>()
-  for run in yarn.runs { _ = names.get_or_insert(run.color.rgba, run.name) }
+  var band_counts = Map<u32, Int>()
   for band in repeating_bands(yarn) { band_counts.increment(band.color.rgba) }
-  Labels { names, band_counts }
+  Labels { names: yarn.color_names(), band_counts }
 }
 
 fn Labels.name(self, color: Color) -> Text { @names[color.rgba] }

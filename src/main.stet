@@ -5,6 +5,7 @@ import system
 import ./checkpoint_sheet { checkpoint_sheet }
 import ./entry
 import ./report { report }
+import ./row_sheet { write_rows }
 import ./scarf { Scarf, Stitch }
 import ./survey { survey }
 import ./swatch { write_ppm }
@@ -24,7 +25,8 @@ data Options {
   seed: Int = 1,  // chooses the set of trial errors
   out: cli.File?,  // save swatches and checkpoints for the best widths in this folder
   best: Count = 3,  // how many widths to save
-  rows: Count = 80,  // how many rows they cover
+  written: Bool,  // write out the colors of each row
+  rows: Count = 80,  // how many rows to save or write out
   uneven: Percent = 20,  // the percentage of colors that are a stitch off in the uneven swatch
 }
 
@@ -34,6 +36,10 @@ Options is cli.Cli {
   turns as "--turn N|A,B",
   stitch as "--stitch",
   out as "-o --out FOLDER"
+}
+
+fn Options.scarf(self, dyed: Yarn, width: Count) -> Scarf {
+  Scarf { yarn: dyed, width, turns: @turns, stitch: @stitch }
 }
 
 fn run(options: Options) {
@@ -64,23 +70,25 @@ fn run(options: Options) {
   dyed = Yarn(entry.read_runs(options.colors))
   trials = Trials(dyed, options.seed)
   findings = survey(dyed, options.widths, options.turns, options.stitch, trials)
-  var text = report(dyed, options.turns, options.stitch, findings)
+  var saved_line = ""
   if options.out?.path() is some(folder) {
     best = findings.first_items(options.best)
     io.make_folders(folder)
     for finding in best {
-      save_width(
-        folder,
-        Scarf { yarn: dyed, width: finding.width, turns: options.turns, stitch: options.stitch },
-        trials,
-        options,
-      )
+      save_width(folder, options.scarf(dyed, finding.width), trials, options)
     }
 
-    text += "Saved the best {best.size} in {folder}.\n"
+    saved_line = "Saved the best {best.size} in {folder}.\n"
   }
 
-  io.write_stdout(text)
+  text = report(dyed, options.turns, options.stitch, findings)
+  if options.written {
+    io.write_stdout("{text}\n")
+    write_rows(options.scarf(dyed, findings[0].width), options.rows, line => io.write_stdout(line))
+    io.write_stdout(saved_line)
+  } else {
+    io.write_stdout(text + saved_line)
+  }
 }
 
 fn save_width(folder: Path, scarf: Scarf, trials: Trials, options: Options) {

@@ -32,6 +32,33 @@ test "it ranks them with a turn for each edge" with scenarios {
   })
 }
 
+const written_moss_report: [u8] = embed "../test/golden/written_moss.txt"
+
+test "it finds diamonds for short colors in moss, and writes out the best width's rows"
+    with scenarios {
+  with_tool(() => {
+    colors = "navy:3 wheat:2 firebrick:4 gold:2 teal:3"
+    result = run_command("{colors} -w 12-15 --stitch moss --turn 0,1 --written --rows 4")
+    expect (result.exit_code, result.stdout.bytes, result.stderr) == (0, written_moss_report, "")
+  })
+}
+
+test "it writes out the rows whatever the pattern, before saying what it saved" with scenarios {
+  with_tool(() => {
+    command = "red:6 blue:5 -w 5 --turn 1,0 --written --rows 3 -o a"
+    expect printed_findings(command) == [["5", "stripes, across", "0", "2", "3%", "69.1%"]]
+    expect run_command(command).stdout.lines().last_items(7) == [
+      "None of these widths makes diamonds.",
+      "",
+      "Rows for a width of 5",
+      "Row 1: 5 red; turn with 1 red",
+      "Row 2: 5 blue; turn",
+      "Row 3: 5 red",
+      "Saved the best 1 in a.",
+    ]
+  })
+}
+
 // Runs the command, and returns the cells that it prints for each width.
 fn printed_findings(command: Str) -> List<List<Text>> {
   (_, some(rest)) = run_command(command).stdout.cut_text("intact\n") else panic("no table")

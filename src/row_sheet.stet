@@ -1,0 +1,27 @@
+// The rows in words, for the crocheter to work from.
+import ./scarf { Scarf }
+import ./written_rows { Stretch, written_row }
+import ./yarn { Count }
+
+// This passes on a line at a time, since all of them together may not fit in memory.
+pub fn write_rows<E>(scarf: Scarf, rows: Count, add: fn([u8]) fails E) {
+  // Each of this scarf's rows is taken once, in order.
+  claim before written_row(worked, row) { worked == scarf and row == written_row.calls.size }
+  claim if succeeds { written_row.calls.size == rows }
+
+  names = scarf.yarn.color_names()
+  add("Rows for a width of {scarf.width}\n")
+  for row in 0..rows {
+    written = written_row(scarf, row)
+    ending = if row == rows - 1 { "" } else { "; {describe_turn(written.turn, names)}" }
+    add("Row {row + 1}: {describe(written.worked, names)}{ending}\n")
+  }
+}
+
+fn describe_turn(turn: [Stretch], names: Map<u32, Text>) -> Text {
+  if turn.is_empty() { "turn" } else { "turn with {describe(turn, names)}" }
+}
+
+fn describe(stretches: [Stretch], names: Map<u32, Text>) -> Text {
+  stretches.map(stretch => "{stretch.stitches} {names[stretch.color.rgba]}").join(", ")
+}
