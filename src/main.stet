@@ -4,7 +4,7 @@ import io
 import system
 import ./checkpoint_sheet { checkpoint_sheet }
 import ./entry
-import ./report { report }
+import ./report { describe_yarn, report }
 import ./row_sheet { write_rows }
 import ./scarf { Scarf, Stitch }
 import ./survey { survey }
@@ -95,6 +95,7 @@ fn save_width(folder: Path, scarf: Scarf, trials: Trials, options: Options) {
   claim before Scarf.chart(drawn, rows) { drawn == scarf and rows == options.rows }
   claim before write_ppm(_, stitch, _) { stitch == scarf.stitch }
   claim before checkpoint_sheet(counted, rows) { counted == scarf and rows == options.rows }
+  claim before write_rows(listed, rows, _) { listed == scarf and rows == options.rows }
   claim before uneven_chart(drawn, rows, used, unevenness) {
     drawn == scarf and rows == options.rows and used == trials and unevenness == options.uneven
   }
@@ -106,6 +107,12 @@ fn save_width(folder: Path, scarf: Scarf, trials: Trials, options: Options) {
     scarf.stitch,
   )
   io.save("{folder}/width-{scarf.width}-checkpoints.txt", checkpoint_sheet(scarf, options.rows))
+  if options.written {
+    io.save_with("{folder}/width-{scarf.width}-rows.txt", add => {
+      add("{describe_yarn(scarf.yarn, scarf.turns, scarf.stitch)}\n")
+      write_rows(scarf, options.rows, add)
+    })
+  }
 }
 
 fn save_swatch(path: Path, chart: [List<Color>], stitch: Stitch) {

@@ -271,6 +271,28 @@ test "the report and the checkpoints say that it's moss, after the turn" with sc
   })
 }
 
+test "with --written, each saved width gets its own rows" with scenarios {
+  opening = """
+    Yarn: 3 red, 4 blue (7 stitches)
+    A turn uses 0 stitches of it after an odd row, and 1 stitch after an even row.
+    Worked in moss stitch.
+    """
+  with_tool(() => {
+    command = "red:3 blue:4 -w 5-7 --stitch moss --turn 0,1 --rows 2 --best 2 -o a"
+    expect run_command(command).exit_code == 0
+    expect read_file_bytes("a/width-6-rows.txt") is none
+
+    expect run_command("{command} --written").exit_code == 0
+    expect saved("a/width-6-rows.txt").utf8_lossy()
+      == "{opening}\n\nRows for a width of 6\n"
+        + "Row 1: 3 red, 3 blue; turn\nRow 2: 1 blue, 3 red, 2 blue\n"
+    expect saved("a/width-7-rows.txt").utf8_lossy()
+      == "{opening}\n\nRows for a width of 7\n"
+        + "Row 1: 3 red, 4 blue; turn\nRow 2: 3 red, 4 blue\n"
+    expect read_file_bytes("a/width-5-rows.txt") is none
+  })
+}
+
 test "saving replaces its own files, and leaves others alone" with scenarios {
   with_tool(() => {
     expect run_command("red:6 blue:6 -w 8 --rows 5 --out a").stdout.ends_with("the best 1 in a.\n")
