@@ -12,7 +12,7 @@ pub data Run { name: Text, color: Color, stitches: Count }
 pub type Yarn {
   pub readonly runs: List<Run>,
   pub readonly sequence: List<Color>,  // The color of each stitch, once through the runs.
-  edges: List<Int>,  // Where each run starts in the sequence, and the last one ends.
+  edges: List<Int>,                    // Where the sequence starts, changes color and ends.
 }
   claim 1 <= @sequence.size <= max_count
   claim @sequence == spelled_out(@runs)
@@ -50,6 +50,7 @@ pub fn Yarn.new(runs: [Run]) -> Yarn {
 
   var sequence = List<Color>(), edges: List<Int> = [0]
   for run in runs {
+    if sequence.last() == run.color { _ = edges.pop() }
     sequence.grow_by(run.stitches, run.color)
     edges.push(sequence.size)
   }
@@ -71,7 +72,8 @@ pub fn Yarn.color_names(self) -> Map<u32, Text> {
   names
 }
 
-// Returns where the run that has this stitch in it starts and ends.
+// Returns where the run that has this stitch in it starts and ends. Neighboring runs of one color
+// count as one, within the sequence.
 pub fn Yarn.run_around(self, position: Int) -> (Int, Int) {
   require position >= 0
   claim 0 <= result.0 <= position < result.1

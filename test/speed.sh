@@ -17,11 +17,21 @@ grep -q ' 20  stripes, across' report
 "$PROGRAM" red:500000 blue:500000 --widths 1 --rows 50000 --out long > report
 tail -n 1 long/width-1-checkpoints.txt | grep -q '^50000  red 99999 of 500000 '
 
+# The most written rows, of the widest scarf with the longest turns.
+"$PROGRAM" red:500000 blue:500000 --widths 1000000 --turn 1000000,999999 --stitch moss \
+  --written --rows 1000000 | tail -n 1 > last
+grep -qx 'Row 1000000: 499999 blue, 500000 red, 1 blue' last
+
+# Many written rows, in a color that was entered a stitch at a time.
+"$PROGRAM" $(yes red:1 | head -n 19999) blue:1 --widths 5 --turn 0 --written --rows 200000 > report
+tail -n 1 report | grep -qx 'Row 200000: 4 red, 1 blue'
+
 # Every shape of long yarn, in rows that are narrow or wide and that stack or creep either way.
 for colors in 'red:1 blue:199999' 'red:100000 blue:1 red:99999' 'red:99999 tan:1 red:99999 blue:1' \
     'red:100000 blue:100000' 'red:49999 blue:1 red:49999 blue:1'; do
   for turn in 99999 100000 100001; do
     "$PROGRAM" $colors --widths 100000 --turn $turn > report
+    "$PROGRAM" $colors --widths 100000 --turn $turn,100000 --stitch moss > report
     "$PROGRAM" $colors --widths 2 --turn $((turn - 2)) > report
   done
 
