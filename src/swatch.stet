@@ -60,16 +60,24 @@ pub fn write_ppm<E>(chart: [List<Color>], stitch: Stitch, add: fn([u8]) fails E)
 fn scan_line(row: [Color], stitch: Stitch, shadows: Str) -> List<u8> {
   var pixels = List<u8>()
   for color in reverse row {
-    shade = if stitch is :moss and hides_shadows(color) { 255 } else { 0 }
-    for shadow in shadows.bytes {
-      percent = color_percent(shadow)
-      for channel in [color.red(), color.green(), color.blue()] {
-        pixels.push(u8((Int(channel) * percent + shade * (100 - percent)) / 100))
-      }
+    if stitch is :moss and hides_shadows(color) {
+      draw_stitch(edit pixels, color, shadows, shade: 255)
+    } else {
+      draw_stitch(edit pixels, color, shadows, shade: 0)
     }
   }
 
   pixels
+}
+
+// This is inline so that a black shade costs nothing to mix in.
+inline fn draw_stitch(edit pixels: List<u8>, color: Color, shadows: Str, shade: u8) {
+  for shadow in shadows.bytes {
+    percent = color_percent(shadow)
+    for channel in [color.red(), color.green(), color.blue()] {
+      pixels.push(u8((Int(channel) * percent + Int(shade) * (100 - percent)) / 100))
+    }
+  }
 }
 
 // Stitches that look as dark as navy or black are shaded with white, so that they can be counted.
