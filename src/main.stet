@@ -67,6 +67,13 @@ fn run(options: Options) {
       }
   }
 
+  claim before print_rows(scarf, rows) {
+    (scarf.turns, scarf.stitch, rows) == (options.turns, options.stitch, options.rows)
+      and any survey(surveyed, _, _, _, _) returned found {
+        surveyed == scarf.yarn and found.first()?.width == scarf.width
+      }
+  }
+
   dyed = Yarn(entry.read_runs(options.colors))
   trials = Trials(dyed, options.seed)
   findings = survey(dyed, options.widths, options.turns, options.stitch, trials)
@@ -84,11 +91,17 @@ fn run(options: Options) {
   text = report(dyed, options.turns, options.stitch, findings)
   if options.written {
     io.write_stdout("{text}\n")
-    write_rows(options.scarf(dyed, findings[0].width), options.rows, line => io.write_stdout(line))
+    print_rows(options.scarf(dyed, findings[0].width), options.rows)
     io.write_stdout(saved_line)
   } else {
     io.write_stdout(text + saved_line)
   }
+}
+
+fn print_rows(scarf: Scarf, rows: Count) {
+  claim before write_rows(listed, count, _) { listed == scarf and count == rows }
+
+  write_rows(scarf, rows, line => io.write_stdout(line))
 }
 
 fn save_width(folder: Path, scarf: Scarf, trials: Trials, options: Options) {

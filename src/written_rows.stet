@@ -1,6 +1,7 @@
 // The colors of each row and each turn, in the order that they're worked.
 import colors { Color }
 import ./bands { band_at }
+import ./checkpoints { checkpoint }
 import ./scarf { Scarf, shown, used_before }
 import ./yarn { Count, Yarn }
 
@@ -27,6 +28,28 @@ pub fn written_row(scarf: Scarf, row: Int) -> WrittenRow {
   WrittenRow {
     worked: stretches(scarf.yarn, start, start + scarf.width),
     turn: stretches(scarf.yarn, start + scarf.width, start + scarf.stride(row)),
+  }
+}
+
+// A row ends on its checkpoint's color and count, less any stitches that came before the row.
+pub proof fn ends_on_its_checkpoint(scarf: Scarf, row: Size) {
+  claim if written_row(scarf, row) returns written {
+    reading = checkpoint(scarf, row).on_track
+    written.worked.last() is some(last)
+      and last.color == reading.color
+      and last.stitches == min(reading.number, scarf.width)
+  }
+
+  if written_row(scarf, row) returns written {
+    end = used_before(scarf, row) + scarf.width
+    last_stretch_is_whole(written.worked, scarf.yarn, end - scarf.width, end)
+
+    // The checkpoint counts back to a change of color too, or else to the start of the yarn.
+    if checkpoint(scarf, row) returns found {
+      (color, first) = (found.on_track.color, end - found.on_track.number)
+      prove first >= 0 and (first == 0 or scarf.yarn.endless(first - 1) != color)
+      prove every position in first..end { scarf.yarn.endless(position) == color }
+    }
   }
 }
 
@@ -62,4 +85,13 @@ spec fn stitches_of(listed: [Stretch]) -> [Color] {
 
   last = listed.last() else return []
   stitches_of(listed[..listed.size - 1]) + range_list(0, last.stitches).map(_ => last.color)
+}
+
+// The last stretch reaches back to a change of color, or else to the start.
+proof fn last_stretch_is_whole(listed: [Stretch], yarn: Yarn, start: Int, end: Int) {
+  require spells(listed, yarn, start, end), start < end
+  claim listed.last() is some(last)
+    and last.stitches <= end - start
+    and (every position in end - last.stitches..end { yarn.endless(position) == last.color })
+    and (last.stitches == end - start or yarn.endless(end - last.stitches - 1) != last.color)
 }
