@@ -27,7 +27,6 @@ None.
 - `--turn A,B` spends A stitches after rows 1, 3, 5… and B after rows 2, 4, 6…, and `--turn N` means
   `N,N`. The turn's line gives both only if they differ. In moss, `Worked in moss stitch.` follows
   that line wherever it appears.
-- Moss changes only the repeat in the table. Its other columns and its order are as in plain.
 - Neighboring runs of one color are one band, even across the end of the sequence. Colors are the
   same if their codes are. A yarn needs two different ones, and a name can't stand for two. Capitals
   make no difference to a name, and nor does how an accent is encoded.
@@ -66,7 +65,8 @@ None.
   a clue looks back past a lone stitch that came out as two, either.
 - In both moss swatches a stitch is 20 pixels wide and 10 tall. Odd rows touch the right edge and
   even rows the left, and each row's spare 10 pixels are pure white. Every stitch is shaded so that
-  it can be counted, even a black one, and part of it is its exact color.
+  it can be counted, and most of it is its exact color. Colors as dark as navy or black are shaded
+  with white, in moss only.
 - `--written` prints `--rows` rows for the table's first width, whatever its pattern, between the
   verdict and any "Saved" line. Within a row or a turn, neighboring stitches of one color are one
   entry. A turn that uses no yarn is just `turn`, and the last row has none.

@@ -42,13 +42,40 @@ options:
 
     tmp/main navy:8 cream=#f5ecd7:4 red:8 cream:4 --turn 2 --widths 21 --rows 120 --out scarf
 
+## Moss stitch and written rows
+
+Most argyle is crocheted in moss stitch, with colors of two to four stitches. With `--stitch moss`,
+count a single crochet and its chain as one stitch, in the colors, the width and the turn. Each row
+sits in the gaps of the row below, half a stitch over, and the swatches show that. An odd row never
+lines up with an even one, so the repeat is always even. The rest of the table is as in plain.
+
+Colors that short need to move just one stitch every two rows. If they add up to an even number,
+that can't happen with the same turn at both edges. `--turn 0,1` spends nothing after rows 1, 3, 5…
+and one stitch after rows 2, 4, 6…, which suits a turning chain of about half a stitch. Any two
+whole numbers up to 1,000,000 will do, in either stitch.
+
+`--written` lists `--rows` rows of the table's first width, in the order that you work them:
+
+    $ tmp/main navy:3 wheat:2 firebrick:4 gold:2 teal:3 --widths 12-15 \
+        --stitch moss --turn 0,1 --written --rows 3
+    ...
+    The most forgiving diamonds are at a width of 13 stitches.
+
+    Rows for a width of 13
+    Row 1: 3 navy, 2 wheat, 4 firebrick, 2 gold, 2 teal; turn
+    Row 2: 1 teal, 3 navy, 2 wheat, 4 firebrick, 2 gold, 1 teal; turn with 1 teal
+    Row 3: 1 teal, 3 navy, 2 wheat, 4 firebrick, 2 gold, 1 teal
+
+With `--out` too, each saved width gets its own rows in a fourth file, such as `width-13-rows.txt`.
+
 ## What's proved
 
 - **The colors.** The planned scarf takes its colors from the yarn stitch for stitch, and each turn
   uses exactly its share. The uneven scarf does the same with its trial yarn. Reading the colors
   that you type and drawing either scarf as a swatch are only tested.
-- **The repeat.** For each width, with the turn that you gave, the scarf repeats after the reported
-  number of rows, however long it gets, and after no fewer.
+- **The repeat.** For each width, with the turns and stitch that you gave, the scarf repeats after
+  the reported number of rows, however long it gets, and after no fewer. In moss, only even numbers
+  count.
 - **The shift.** Each row is the row two below it, moved sideways by the reported shift. That it's
   the shortest such move is only tested.
 - **Diamonds.** If a width is called diamonds, its colors really move, and at least two of them show
@@ -70,8 +97,14 @@ options:
   stitch, where tight and loose look alike. An error within those stitches is only tested, and so is
   putting the readings into words and columns. If a color of one stitch is lost or doubled, the
   sheet can't always tell which way you're off.
-- **What's saved.** Any swatch or checkpoints are for one of the `--best` widths, with the ranking's
-  yarn and your `--turn` and `--rows`. That each of those widths is saved is only tested.
+- **The written rows.** In order, the rows and turns spell out your yarn with nothing skipped or
+  doubled, and neighboring entries of a row or a turn differ in color. Each row adds up to the
+  width, and has the planned scarf's colors. It ends on its checkpoint's color and count, less any
+  of those stitches that came before the row. The printed rows are for the ranking's first width.
+  Putting them into words, with no turn after the last, is only tested.
+- **What's saved.** Any swatch, checkpoints or rows are for one of the `--best` widths, with the
+  ranking's yarn and your `--turn`, `--stitch` and `--rows`. That each of those widths is saved is
+  only tested.
 
 The proofs are about the answers that the command gives. They don't say that it always finishes, or
 that a very large swatch fits in memory.
@@ -80,6 +113,7 @@ that a very large swatch fits in memory.
 
 - The limits between the patterns. They were set by eye, and each is tested on it and just past it.
 - How often the trial errors come, and the measures of what survives them.
+- That moss changes nothing in the table but the repeat.
 - The pictures, the saving of files and all of the printed text, including that the proved numbers
   land in the right columns.
 
