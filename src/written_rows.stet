@@ -59,6 +59,7 @@ fn stretches(yarn: Yarn, start: Int, end: Int) -> List<Stretch> {
 
   var found = List<Stretch>(), position = start
   while position < end {
+    // What has been found spells out the yarn so far, and stops at a change of color.
     invariant start <= position <= end and spells(found, yarn, start, position)
     invariant if position < end and found.last() is some(last) {
       last.color != yarn.endless(position)
