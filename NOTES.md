@@ -2,7 +2,11 @@
 
 ## Open questions
 
-None.
+- Is a longer list what you want when going round one repeat would mislead you? The table's repeat
+  only counts what shows. `red:4 blue:1 red:4 gold:1 -w 4` repeats after 1 row, but its turns take
+  blue and gold by turns. In `red:6 blue:6 red:4 -w 3`, row 1 ends on red 3, and a repeat later on
+  red 7. Rules 5 and 7 come first, so `--one-repeat` lists more rows there, as set out below. It
+  also does if an early checkpoint only lacks the color before it, so that later rows keep that.
 
 ## Rules that always hold
 
@@ -14,11 +18,13 @@ None.
    doesn't depend on which other widths I asked about.
 4. Every width that I asked about is listed once, and none is above a better one.
 5. If I make no mistakes, every checkpoint matches my work. If I'm a stitch off, it tells me which
-   way, within the limits below for colors of one stitch.
+   way, within the limits below for colors of one stitch. That includes the rows that I reach by
+   going round a shortened list.
 6. A width is only called diamonds if its colors really move sideways, and at least two of them draw
    unbroken diagonals. A short accent color may show as flecks.
 7. Read in order, the written rows and turns spell out my yarn with nothing skipped or doubled. Each
-   row adds up to the width, and matches the planned swatch and its checkpoint.
+   row adds up to the width, and matches the planned swatch and its checkpoint. That too includes
+   the rows that I reach by going round.
 
 ## Other rules
 
@@ -69,7 +75,14 @@ None.
   with white, in moss only.
 - `--written` prints `--rows` rows for the table's first width, whatever its pattern, between the
   verdict and any "Saved" line. Within a row or a turn, neighboring stitches of one color are one
-  entry. A turn that uses no yarn is just `turn`, and the last row has none.
+  entry. A turn that uses no yarn is just `turn`, and the scarf's last row has none.
+- `--one-repeat` shortens the printed rows, the saved rows and the checkpoints, and going round as
+  the closing line says always gives the full list word for word. Each list stops after its width's
+  repeat in the table, if that's right for all of `--rows`. Otherwise it goes round the fewest whole
+  repeats that bring the yarn and the turns back to where they began.
+- Written rows always go back to row 1. Checkpoints go back to the earliest row that will do, since
+  the yarn's first color can read differently the first time. So a width's two lists may differ in
+  length. A list that would leave out no rows is given in full, with no closing line.
 - In the checkpoints and the written rows, a color that has two names goes by its first.
 - Saving replaces files of the same name, and leaves others in the folder alone. That includes an
   earlier `width-N-rows.txt`, when saving without `--written`.
