@@ -67,7 +67,7 @@ pub fn repeating_bands(yarn: Yarn) -> List<Band> {
 
 // Returns the fewest stitches after which the colors repeat, which is less than the sequence's size
 // if it was entered more than once.
-fn period(yarn: Yarn) -> Int {
+pub fn period(yarn: Yarn) -> Int {
   claim yarn.repeats_every(result)
 
   size = yarn.sequence.size

@@ -128,3 +128,24 @@ pub fn read_moss_tiles(ppm: [u8], width: Int, rows: Int) -> List<List<List<Color
 pub fn read_moss_swatch(ppm: [u8], width: Int, rows: Int) -> List<List<Color>> {
   read_moss_tiles(ppm, width, rows).map(row => row.map(tile => tile[5 * 20 + 10]))
 }
+
+// Follows a list as the crocheter would, and returns the line that she reads for each of her rows.
+pub fn go_round(lines: [Text]) -> List<Text> {
+  listed = lines[..lines.size - 1]
+  numbers = match lines[listed.size].words().list() {
+    ["Repeat", "row", only, "until", "you", "have", rows, "rows."] => [only, only, rows]
+    ["Repeat", "rows", first, "to", last, "until", "you", "have", rows, "rows."] => [
+      first,
+      last,
+      rows,
+    ]
+    else => return lines
+  }
+
+  [first, last, rows] = numbers.filter_map(word => word.to_int()) else panic("not three numbers")
+  expect 1 <= first <= last and last == listed.size and last < rows
+  var followed = copy listed
+  while followed.size < rows { followed.extend(listed[first - 1..]) }
+  followed.truncate(rows)
+  followed
+}

@@ -27,6 +27,7 @@ data Options {
   best: Count = 3,  // how many widths to save
   written: Bool,  // write out the colors of each row
   rows: Count = 80,  // how many rows to save or write out
+  one_repeat: Bool,  // stop the written rows after one repeat, and say how to go on
   uneven: Percent = 20,  // the percentage of colors that are a stitch off in the uneven swatch
 }
 
@@ -61,14 +62,16 @@ fn run(options: Options) {
     (scarf.turns, scarf.stitch) == (options.turns, options.stitch)
       and used == Trials(scarf.yarn, options.seed)
       and (passed.rows, passed.uneven) == (options.rows, options.uneven)
+      and passed.one_repeat == options.one_repeat
       and any survey(surveyed, _, _, _, _) returned found {
         surveyed == scarf.yarn
           and any place, finding in found { place < options.best and finding.width == scarf.width }
       }
   }
 
-  claim before print_rows(scarf, rows) {
+  claim before print_rows(scarf, rows, one_repeat) {
     (scarf.turns, scarf.stitch, rows) == (options.turns, options.stitch, options.rows)
+      and one_repeat == options.one_repeat
       and any survey(surveyed, _, _, _, _) returned found {
         surveyed == scarf.yarn and found.first()?.width == scarf.width
       }
@@ -91,24 +94,29 @@ fn run(options: Options) {
   text = report(dyed, options.turns, options.stitch, findings)
   if options.written {
     io.write_stdout("{text}\n")
-    print_rows(options.scarf(dyed, findings[0].width), options.rows)
+    print_rows(options.scarf(dyed, findings[0].width), options.rows, options.one_repeat)
     io.write_stdout(saved_line)
   } else {
     io.write_stdout(text + saved_line)
   }
 }
 
-fn print_rows(scarf: Scarf, rows: Count) {
-  claim before write_rows(listed, count, _) { listed == scarf and count == rows }
+fn print_rows(scarf: Scarf, rows: Count, one_repeat: Bool) {
+  claim before write_rows(listed, count, is_short, _) {
+    listed == scarf and count == rows and is_short == one_repeat
+  }
 
-  write_rows(scarf, rows, line => io.write_stdout(line))
+  write_rows(scarf, rows, one_repeat, line => io.write_stdout(line))
 }
 
 fn save_width(folder: Path, scarf: Scarf, trials: Trials, options: Options) {
   claim before Scarf.chart(drawn, rows) { drawn == scarf and rows == options.rows }
   claim before write_ppm(_, stitch, _) { stitch == scarf.stitch }
   claim before checkpoint_sheet(counted, rows) { counted == scarf and rows == options.rows }
-  claim before write_rows(listed, rows, _) { listed == scarf and rows == options.rows }
+  claim before write_rows(listed, rows, one_repeat, _) {
+    listed == scarf and rows == options.rows and one_repeat == options.one_repeat
+  }
+
   claim before uneven_chart(drawn, rows, used, unevenness) {
     drawn == scarf and rows == options.rows and used == trials and unevenness == options.uneven
   }
@@ -123,7 +131,7 @@ fn save_width(folder: Path, scarf: Scarf, trials: Trials, options: Options) {
   if options.written {
     io.save_with("{folder}/width-{scarf.width}-rows.txt", add => {
       add("{describe_yarn(scarf.yarn, scarf.turns, scarf.stitch)}\n")
-      write_rows(scarf, options.rows, add)
+      write_rows(scarf, options.rows, options.one_repeat, add)
     })
   }
 }

@@ -293,6 +293,54 @@ test "with --written, each saved width gets its own rows" with scenarios {
   })
 }
 
+const one_repeat_report: [u8] = embed "../test/golden/one_repeat.txt"
+
+const moss_scarf = "navy:3 wheat:2 firebrick:4 gold:2 teal:3 --stitch moss --turn 0,1 --rows 300"
+
+test "--one-repeat stops the printed rows after the table's repeat" with scenarios {
+  with_tool(() => {
+    result = run_command("{moss_scarf} -w 13 --written --one-repeat")
+    expect (result.exit_code, result.stdout.bytes, result.stderr) == (0, one_repeat_report, "")
+
+    // Row 16 reads like row 1, but is worked the other way.
+    plain = run_command("navy:12 wheat:6 firebrick:12 -w 26-32 --written --one-repeat")
+    expect plain.stdout.lines().last_items(2) == [
+      "Row 30: 10 navy, 6 wheat, 11 firebrick; turn with 1 firebrick",
+      "Repeat rows 1 to 30 until you have 80 rows.",
+    ]
+
+    entered_twice = "red:3 gold:2 teal:2 red:3 gold:2 teal:2 -w 7 --stitch moss --turn 1,0"
+    moss = run_command("{entered_twice} --written --rows 100 --one-repeat")
+    expect moss.stdout.lines().last_items(2)
+      == ["Row 14: 3 red, 2 gold, 2 teal; turn", "Repeat rows 1 to 14 until you have 100 rows."]
+  })
+}
+
+test "--one-repeat changes nothing without --written or --out" with scenarios {
+  with_tool(() => {
+    result = run_command("{moss_scarf} -w 12-15 --one-repeat")
+    expect result.exit_code == 0 and result == run_command("{moss_scarf} -w 12-15")
+  })
+}
+
+test "each saved width goes by its own repeat, and its swatches keep every row" with scenarios {
+  with_tool(() => {
+    command = "red:6 blue:6 -w 10-13 --best 4 --rows 20 --written"
+    expect run_command("{command} -o full").exit_code == 0
+    expect run_command("{command} -o short --one-repeat").stdout
+      .ends_with("until you have 20 rows.\nSaved the best 4 in short.\n")
+    for (width, repeat) in [(10, 12), (11, 2), (12, 12), (13, 6)] {
+      closing = "Repeat rows 1 to {repeat} until you have 20 rows.\n"
+      rows = saved("full/width-{width}-rows.txt").utf8_lossy()
+      expect saved("short/width-{width}-rows.txt").utf8_lossy()
+        == rows.cut_text("Row {repeat + 1}:").0 + closing
+      for swatch in ["width-{width}.ppm", "width-{width}-uneven.ppm"] {
+        expect saved("short/{swatch}") == saved("full/{swatch}")
+      }
+    }
+  })
+}
+
 test "saving replaces its own files, and leaves others alone" with scenarios {
   with_tool(() => {
     expect run_command("red:6 blue:6 -w 8 --rows 5 --out a").stdout.ends_with("the best 1 in a.\n")

@@ -1,21 +1,28 @@
 // The rows in words, for the crocheter to work from.
+import ./listing { Listing }
+import ./row_repeat { shorten_rows }
 import ./scarf { Scarf }
 import ./written_rows { Stretch, written_row }
 import ./yarn { Count }
 
 // This passes on a line at a time, since all of them together may not fit in memory.
-pub fn write_rows<E>(scarf: Scarf, rows: Count, add: fn([u8]) fails E) {
-  // Each of this scarf's rows is taken once, in order.
+pub fn write_rows<E>(scarf: Scarf, rows: Count, one_repeat: Bool, add: fn([u8]) fails E) {
+  // Each of this scarf's rows is taken once, in order, up to where a shortened list stops.
   claim before written_row(worked, row) { worked == scarf and row == written_row.calls.size }
-  claim if succeeds { written_row.calls.size == rows }
+  claim if succeeds {
+    written_row.calls.size == if one_repeat { shorten_rows(scarf, rows).listed } else { rows }
+  }
 
+  listing = if one_repeat { shorten_rows(scarf, rows) } else { Listing.whole(rows) }
   names = scarf.yarn.color_names()
   add("Rows for a width of {scarf.width}\n")
-  for row in 0..rows {
+  for row in 0..listing.listed {
     written = written_row(scarf, row)
     ending = if row == rows - 1 { "" } else { "; {describe_turn(written.turn, names)}" }
     add("Row {row + 1}: {describe(written.worked, names)}{ending}\n")
   }
+
+  if listing.closing_line() is some(line) { add(line) }
 }
 
 fn describe_turn(turn: [Stretch], names: Map<u32, Text>) -> Text {
