@@ -3,7 +3,10 @@ import colors { Color }
 import unicode
 import ./bands { repeating_bands }
 import ./checkpoints { Checkpoint, Clue, Reading, checkpoint }
+import ./listing { Listing }
+import ./repeat { vertical_repeat }
 import ./report { describe_yarn }
+import ./row_repeat { yarn_repeat }
 import ./scarf { Scarf }
 import ./yarn { Count, Yarn }
 
@@ -26,28 +29,40 @@ const alternating_note = """
   a stitch more of yarn or a stitch less will both put you back on track.
   """
 
-pub fn checkpoint_sheet(scarf: Scarf, rows: Count) -> Text {
+pub fn checkpoint_sheet(scarf: Scarf, rows: Count, one_repeat: Bool = false) -> Text {
   labels = Labels(scarf.yarn)
-  var lines: List<List<Text>> = [["row", "on track", "a stitch tight", "a stitch loose"]]
+  var readings = List<List<Text>>()
   var has_far_clue = false, is_alternating = false
   for row in 0..rows {
     found = checkpoint(scarf, row)
     if found.loose.clue is some(clue) and clue.stitches_back > 1 { has_far_clue = true }
     if found.tight == found.loose { is_alternating = true }
-    lines.push([
-      "{row + 1}",
+    readings.push([
       labels.describe(found.on_track),
       labels.describe_tight(found),
       labels.describe(found.loose),
     ])
   }
 
+  listing = if one_repeat { shorten_checkpoints(scarf, readings) } else { Listing.whole(rows) }
+  readings.truncate(listing.listed)
+  var lines: List<List<Text>> = [["row", "on track", "a stitch tight", "a stitch loose"]]
+  for row, cells in take readings { lines.push(["{row + 1}"] + cells) }
+
   opening = describe_yarn(scarf.yarn, scarf.turns, scarf.stitch)
   heading = "Checkpoints for a width of {scarf.width}\n{opening}"
   var advice = "{instructions}\n"
   if has_far_clue { advice += "\n{clue_note}\n" }
   if is_alternating { advice += "\n{alternating_note}\n" }
-  "{heading}\n{advice}\n{unicode.format_table(lines, [:right])}"
+  "{heading}\n{advice}\n{unicode.format_table(lines, [:right])}{listing.closing_line() else ""}"
+}
+
+// The first few rows may be left out of the round. They can end in the yarn's first band, which
+// follows no color and may be shorter than it is later.
+fn shorten_checkpoints(scarf: Scarf, readings: [List<Text>]) -> Listing {
+  repeat = vertical_repeat(scarf)
+  usual = Listing.of_lines(readings, repeat)
+  if usual.back_to == 0 { usual } else { Listing.of_lines(readings, yarn_repeat(scarf, repeat)) }
 }
 
 // Each color's name and number of bands, by its code.

@@ -1,4 +1,7 @@
-import ./helpers { Dye, Sample, SmallTurns, Width, read_table, yarn_for, yarn_of }
+import ./helpers {
+  Dye, Rows, Sample, SmallTurns, Width, go_round, plain_repeat, read_table, yarn_for, yarn_of,
+}
+import ./scarf { Stitch }
 import ./turns { Turn, Turns }
 
 // Returns the table's lines, each as its row number and its readings: on track, tight and loose.
@@ -7,9 +10,9 @@ fn table_of(sheet: Str) -> List<List<Text>> {
   read_table(table)
 }
 
-fn sheet_of(colors: Str, width: Count, turn: Turn, rows: Count) -> Text {
+fn sheet_of(colors: Str, width: Count, turn: Turn, rows: Count, one_repeat: Bool = false) -> Text {
   dyed = yarn_of(colors)
-  checkpoint_sheet(Scarf { yarn: dyed, width, turns: Turns.both(turn) }, rows)
+  checkpoint_sheet(Scarf { yarn: dyed, width, turns: Turns.both(turn) }, rows, one_repeat)
 }
 
 fn first_tight_and_loose(colors: Str, width: Count) -> (Text, Text) {
@@ -157,4 +160,99 @@ test "a color that lasts a stitch more reads as tight, and a stitch less as loos
   sample: Sample,
 ) {
   expect_each_error_is_read_rightly(sample)
+}
+
+fn closing_line_of(colors: Str, width: Count, turn: Turn) -> Text {
+  sheet_of(colors, width, turn, 300, one_repeat: true).lines().last_items(1).join("")
+}
+
+test closing_line_of {
+  "red:6 blue:6", 12, 1      => "Repeat rows 1 to 12 until you have 300 rows."
+  "red:6 blue:6", 5, 1       => "Repeat rows 1 to 2 until you have 300 rows."
+  "red:2 blue:3 red:2", 7, 0 => "Repeat row 1 until you have 300 rows."
+
+  // Every row looks the same, but they end on different colors.
+  "red:2 blue:4 red:2", 4, 0 => "Repeat rows 1 to 2 until you have 300 rows."
+
+  // Row 1 can't be tight, though row 4 can.
+  "red:1 blue:2", 1, 1       => "Repeat rows 2 to 4 until you have 300 rows."
+
+  // Row 1 ends on red 3, and the others on red 4.
+  "red:3 blue:1 red:1", 3, 2 => "Repeat row 2 until you have 300 rows."
+}
+
+test "she doesn't go back to rows that count a color which she started partway through" {
+  expect table_of(sheet_of("red:6 blue:6 red:4", 3, 1, 7, one_repeat: true)) == [
+    ["1", "red 3 of 6", "red 2 of 6", "red 4 of 6"],
+    ["2", "blue 1 of 6", "red 6 of 6, or red 7", "blue 2 of 6"],
+    ["3", "blue 5 of 6", "blue 4 of 6", "blue 6 of 6"],
+    ["4", "red 3 of 10", "red 2 of 10", "red 4 of 10"],
+    ["5", "red 7 of 10", "red 6 of 10", "red 8 of 10"],
+    ["6", "blue 1 of 6", "red 10 of 10, or red 11", "blue 2 of 6"],
+    ["Repeat rows 3 to 6 until you have 7 rows."],
+  ]
+}
+
+test "a sheet that can't be shortened is left as it is" {
+  rows = each(1..=6)
+  expect sheet_of("red:6 blue:6 red:4", 3, 1, rows, one_repeat: true)
+    == sheet_of("red:6 blue:6 red:4", 3, 1, rows)
+}
+
+// Returns the table's lines without their row numbers, and then any closing line.
+fn unnumbered(sheet: Str) -> List<Text> {
+  table_of(sheet).map(cells => cells.last_items(3).join("; "))
+}
+
+fn expect_same_checkpoints(
+  sample: Sample,
+  width: Count,
+  turns: Turns,
+  stitch: Stitch,
+  rows: Count,
+) {
+  dyed = sample.yarn()
+  scarf = Scarf { yarn: dyed, width, turns, stitch }
+  full = unnumbered(checkpoint_sheet(scarf, rows))
+  short = unnumbered(checkpoint_sheet(scarf, rows, one_repeat: true))
+  expect go_round(short) == full
+
+  // The yarn's start is out of sight within a sequence, and it comes round within two rows a
+  // stitch.
+  expect short.size <= 3 * sample.size() + 2
+
+  repeat = plain_repeat(sample, width, turns, stitch)
+  if rows <= repeat {
+    expect short == full
+  } else if List.filled_by(rows, row => full[row % repeat]) == full {
+    expect short.size == repeat + 1 and short[repeat].starts_with("Repeat")
+  }
+}
+
+test "going round gives every row its own checkpoint, and takes one repeat wherever that will do" (
+  sample: Sample,
+  width: Width,
+  turns: SmallTurns,
+  stitch: Stitch,
+  rows: Rows,
+) {
+  expect_same_checkpoints(sample, width, turns, stitch, rows)
+}
+
+// Generated scarves seldom repeat before their yarn does.
+test "that holds for every tiny scarf" {
+  sample = Sample {
+    before: [],
+    red: each(1..=3),
+    white: each(1..=2),
+    after: [(each(:red, :blue), 1)],
+  }
+
+  for width in 1..=4 {
+    for first in 0..=4 {
+      for second in 0..=4 {
+        expect_same_checkpoints(sample, width, Turns { first, second }, :plain, 25)
+      }
+    }
+  }
 }

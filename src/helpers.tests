@@ -48,6 +48,7 @@ pub fn Sample.unwound(self, size: Int) -> List<Dye> {
 }
 
 pub type Width = Int where 1 <= it <= 40
+pub type Rows = Int where 1 <= it <= 150
 pub type SmallTurns = Turns where it.first <= 4 and it.second <= 4
 
 pub fn turns_of(text: Str) -> Turns { Turns.read(text) else panic("not turns: {text}") }

@@ -27,7 +27,7 @@ data Options {
   best: Count = 3,  // how many widths to save
   written: Bool,  // write out the colors of each row
   rows: Count = 80,  // how many rows to save or write out
-  one_repeat: Bool,  // stop the written rows after one repeat, and say how to go on
+  one_repeat: Bool,  // stop the written rows and the checkpoints after one repeat
   uneven: Percent = 20,  // the percentage of colors that are a stitch off in the uneven swatch
 }
 
@@ -112,7 +112,10 @@ fn print_rows(scarf: Scarf, rows: Count, one_repeat: Bool) {
 fn save_width(folder: Path, scarf: Scarf, trials: Trials, options: Options) {
   claim before Scarf.chart(drawn, rows) { drawn == scarf and rows == options.rows }
   claim before write_ppm(_, stitch, _) { stitch == scarf.stitch }
-  claim before checkpoint_sheet(counted, rows) { counted == scarf and rows == options.rows }
+  claim before checkpoint_sheet(counted, rows, one_repeat) {
+    counted == scarf and rows == options.rows and one_repeat == options.one_repeat
+  }
+
   claim before write_rows(listed, rows, one_repeat, _) {
     listed == scarf and rows == options.rows and one_repeat == options.one_repeat
   }
@@ -127,7 +130,10 @@ fn save_width(folder: Path, scarf: Scarf, trials: Trials, options: Options) {
     uneven_chart(scarf, options.rows, trials, options.uneven),
     scarf.stitch,
   )
-  io.save("{folder}/width-{scarf.width}-checkpoints.txt", checkpoint_sheet(scarf, options.rows))
+  io.save(
+    "{folder}/width-{scarf.width}-checkpoints.txt",
+    checkpoint_sheet(scarf, options.rows, options.one_repeat),
+  )
   if options.written {
     io.save_with("{folder}/width-{scarf.width}-rows.txt", add => {
       add("{describe_yarn(scarf.yarn, scarf.turns, scarf.stitch)}\n")

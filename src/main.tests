@@ -334,6 +334,9 @@ test "each saved width goes by its own repeat, and its swatches keep every row" 
       rows = saved("full/width-{width}-rows.txt").utf8_lossy()
       expect saved("short/width-{width}-rows.txt").utf8_lossy()
         == rows.cut_text("Row {repeat + 1}:").0 + closing
+      sheet = read_table(saved("full/width-{width}-checkpoints.txt").utf8_lossy())
+      expect read_table(saved("short/width-{width}-checkpoints.txt").utf8_lossy())
+        == sheet[..sheet.size - 20 + repeat] + read_table(closing)
       for swatch in ["width-{width}.ppm", "width-{width}-uneven.ppm"] {
         expect saved("short/{swatch}") == saved("full/{swatch}")
       }

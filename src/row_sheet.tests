@@ -1,4 +1,4 @@
-import ./helpers { Sample, SmallTurns, Width, go_round, plain_repeat, turns_of, yarn_of }
+import ./helpers { Rows, Sample, SmallTurns, Width, go_round, plain_repeat, turns_of, yarn_of }
 import ./scarf { Stitch }
 import ./turns { Turns }
 
@@ -94,8 +94,6 @@ fn expect_same_work(sample: Sample, width: Count, turns: Turns, stitch: Stitch, 
     expect short[..short.size - 1] == full[..repeat] and short[repeat].starts_with("Repeat")
   }
 }
-
-type Rows = Int where 1 <= it <= 150
 
 test "going round is the same work as the full list, and takes one repeat wherever that will do" (
   sample: Sample,
