@@ -60,6 +60,13 @@ pub fn checkpoint_sheet(scarf: Scarf, rows: Count, one_repeat: Bool = false) -> 
 // The first few rows may be left out of the round. They can end in the yarn's first band, which
 // follows no color and may be shorter than it is later.
 fn shorten_checkpoints(scarf: Scarf, readings: [List<Text>]) -> Listing {
+  // Going round gives each row its own checkpoint, and takes one repeat wherever that will do.
+  spec reported = vertical_repeat(scarf)
+  claim result.gives(readings)
+  claim if (every row in reported..readings.size { readings[row] == readings[row - reported] }) {
+    result.back_to == 0 and result.listed == min(reported, readings.size)
+  }
+
   repeat = vertical_repeat(scarf)
   usual = Listing.of_lines(readings, repeat)
   if usual.back_to == 0 { usual } else { Listing.of_lines(readings, yarn_repeat(scarf, repeat)) }

@@ -5,10 +5,17 @@
 import ./bands { period }
 import ./listing { Listing }
 import ./repeat { vertical_repeat }
-import ./scarf { Scarf }
-import ./yarn { Count }
+import ./scarf { Scarf, used_before }
+import ./yarn { Count, max_count, whole_repeats_apart }
 
 pub fn shorten_rows(scarf: Scarf, rows: Count) -> Listing {
+  // Going round uses the yarn just as the full list does, and takes one repeat wherever that will
+  // do.
+  spec reported = vertical_repeat(scarf)
+  claim result.rows == rows and result.back_to == 0
+  claim goes_round(scarf, result.listed, rows)
+  claim if goes_round(scarf, reported, rows) { result.listed == min(reported, rows) }
+
   repeat = vertical_repeat(scarf)
   if rows <= repeat { return Listing.whole(rows) }
 
@@ -21,11 +28,17 @@ pub fn shorten_rows(scarf: Scarf, rows: Count) -> Listing {
 // began.
 pub fn yarn_repeat(scarf: Scarf, repeat: Int) -> Int {
   require repeat >= 1
+  claim result >= repeat
+  claim every row in 0..max_count { uses_same_yarn(scarf, row, row % result, true) }
 
   stitches = period(scarf.yarn)
   var rows = repeat
   while scarf.start(rows) % stitches != 0 or scarf.turns.after(rows) != scarf.turns.first {
     rows += repeat
+  }
+
+  prove every row in 0..max_count { uses_same_yarn(scarf, row, row % rows, true) } by {
+    matches_first_round(scarf, stitches, rows, row)
   }
 
   rows
@@ -34,6 +47,8 @@ pub fn yarn_repeat(scarf: Scarf, repeat: Int) -> Int {
 // Even if the yarn or the turns haven't come round, the scarf may end before that matters. If it
 // does matter, this finds out within one sequence of the yarn.
 fn can_go_round(scarf: Scarf, listed: Count, rows: Count) -> Bool {
+  claim result == goes_round(scarf, listed, rows)
+
   for row in listed..rows {
     if not is_worked_like(scarf, row, row % listed, row < rows - 1) { return false }
   }
@@ -42,14 +57,55 @@ fn can_go_round(scarf: Scarf, listed: Count, rows: Count) -> Bool {
 }
 
 fn is_worked_like(scarf: Scarf, row: Size, earlier: Size, has_turn: Bool) -> Bool {
+  claim result == uses_same_yarn(scarf, row, earlier, has_turn)
+
   if has_turn and scarf.stride(row) != scarf.stride(earlier) { return false }
   (start, earlier_start) = (scarf.start(row), scarf.start(earlier))
   stitches = if has_turn { scarf.stride(row) } else { scarf.width }
   for done in 0..stitches {
     if scarf.yarn.color_at(start + done) != scarf.yarn.color_at(earlier_start + done) {
+      prove scarf.yarn.endless(start + done) != scarf.yarn.endless(earlier_start + done)
       return false
     }
   }
 
   true
+}
+
+// Whether the listed rows, over and over, make the rest of the scarf, which ends without a turn.
+spec fn goes_round(scarf: Scarf, listed: Int, rows: Int) -> Bool {
+  listed >= 1
+    and every row in listed..rows { uses_same_yarn(scarf, row, row % listed, row < rows - 1) }
+}
+
+// Whether two rows take as much yarn as each other, with the same colors in the same order.
+spec fn uses_same_yarn(scarf: Scarf, row: Int, other: Int, has_turn: Bool) -> Bool {
+  (start, other_start) = (used_before(scarf, row), used_before(scarf, other))
+  stitches = if has_turn { used_before(scarf, row + 1) - start } else { scarf.width }
+  (not has_turn or other_start + stitches == used_before(scarf, other + 1))
+    and every done in 0..stitches {
+      scarf.yarn.endless(start + done) == scarf.yarn.endless(other_start + done)
+    }
+}
+
+proof fn matches_first_round(scarf: Scarf, stitches: Int, round: Int, row: Int) {
+  require scarf.yarn.repeats_every(stitches), round >= 1, row >= 0
+  require used_before(scarf, round) % stitches == 0
+  require round % 2 == 0 or scarf.turns.first == scarf.turns.second
+  claim uses_same_yarn(scarf, row, row % round, true)
+  decreases row
+
+  if row >= round {
+    // A round earlier, the yarn was a whole number of its repeats further back.
+    matches_first_round(scarf, stitches, round, row - round)
+    (earlier, gap) = (used_before(scarf, row - round), used_before(scarf, round))
+    prove (row - round) % round == row % round
+    prove used_before(scarf, row) == earlier + gap
+    prove used_before(scarf, row + 1) == used_before(scarf, row - round + 1) + gap
+    prove every done: Int {
+      scarf.yarn.endless(earlier + gap + done) == scarf.yarn.endless(earlier + done)
+    } by {
+      whole_repeats_apart(scarf.yarn, stitches, earlier + done, gap / stitches)
+    }
+  }
 }
