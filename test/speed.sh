@@ -26,6 +26,16 @@ grep -qx 'Row 1000000: 499999 blue, 500000 red, 1 blue' last
 "$PROGRAM" $(yes red:1 | head -n 19999) blue:1 --widths 5 --turn 0 --written --rows 200000 > report
 tail -n 1 report | grep -qx 'Row 200000: 4 red, 1 blue'
 
+# One repeat of the most rows, each with a million changes of color.
+"$PROGRAM" red:1 blue:1 gold:1 --widths 1000000 --turn 1000000 --written --rows 1000000 \
+  --one-repeat | tail -n 1 > last
+grep -qx 'Repeat rows 1 to 6 until you have 1000000 rows.' last
+
+# Rows that all look alike, though one turn in 100,000 hides a lone stitch.
+"$PROGRAM" red:199999 blue:1 --widths 1 --written --rows 150000 --one-repeat --out long > report
+tail -n 1 long/width-1-rows.txt | grep -qx 'Repeat rows 1 to 100000 until you have 150000 rows.'
+tail -n 1 long/width-1-checkpoints.txt | grep -q '^Repeat rows 2 to 100001 until'
+
 # Every shape of long yarn, in rows that are narrow or wide and that stack or creep either way.
 for colors in 'red:1 blue:199999' 'red:100000 blue:1 red:99999' 'red:99999 tan:1 red:99999 blue:1' \
     'red:100000 blue:100000' 'red:49999 blue:1 red:49999 blue:1'; do
