@@ -3,8 +3,8 @@
 ## Open questions
 
 - Is a longer list what you want when going round one repeat would mislead you? The table's repeat
-  only counts what shows. `red:4 blue:1 red:4 gold:1 -w 4` repeats after 1 row, but its turns take
-  blue and gold by turns. In `red:6 blue:6 red:4 -w 3`, row 1 ends on red 3, and a repeat later on
+  only counts what shows. `red:4 blue:1 red:4 gold:1 -w 4` repeats after 1 row, but one turn takes
+  blue and the next gold. In `red:6 blue:6 red:4 -w 3`, row 1 ends on red 3, and a repeat later on
   red 7. Rules 5 and 7 come first, so `--one-repeat` lists more rows there, as set out below. It
   also does if an early checkpoint only lacks the color before it, so that later rows keep that.
 

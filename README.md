@@ -68,6 +68,27 @@ whole numbers up to 1,000,000 will do, in either stitch.
 
 With `--out` too, each saved width gets its own rows in a fourth file, such as `width-13-rows.txt`.
 
+## A whole scarf on one page
+
+`--one-repeat` stops the written rows and the checkpoints after one repeat, and says how to go on:
+
+    $ tmp/main navy:3 wheat:2 firebrick:4 gold:2 teal:3 --widths 13 \
+        --stitch moss --turn 0,1 --written --rows 300 --one-repeat
+    ...
+    Row 28: 3 navy, 2 wheat, 4 firebrick, 2 gold, 2 teal; turn with 1 teal
+    Repeat rows 1 to 28 until you have 300 rows.
+
+Each saved width goes by its own repeat, and both swatches still show all of your rows. A list that
+can't be shortened, as when `--rows` is no more than one repeat, is given in full.
+
+Go by each list's closing line, since some scarves need more rows than the table's repeat:
+
+- The table only counts what shows. If rows look alike but are worked in opposite directions, or
+  have different turns, the list goes on for as many repeats as it takes the yarn to come round.
+- If row 1 ends within the first color or just after it, the first checkpoints may not hold later.
+  With `red:6 blue:6 red:4 --widths 3`, the first red lasts 6 stitches and the later ones 10, so
+  the checkpoints close with `Repeat rows 3 to 6`.
+
 ## What's proved
 
 - **The colors.** The planned scarf takes its colors from the yarn stitch for stitch, and each turn
@@ -101,10 +122,14 @@ With `--out` too, each saved width gets its own rows in a fourth file, such as `
   doubled, and neighboring entries of a row or a turn differ in color. Each row adds up to the
   width, and has the planned scarf's colors. It ends on its checkpoint's color and count, less any
   of those stitches that came before the row. The printed rows are for the ranking's first width.
-  Putting them into words, with no turn after the last, is only tested.
+  Putting them into words, with no turn after the scarf's last row, is only tested.
+- **One repeat.** Going round the shortened rows uses the same colors, in each row and each turn, as
+  the full list does. Going round the checkpoints that are kept gives each row its own line of the
+  full table. Either list stops after the reported repeat whenever that's enough. How much longer it
+  is otherwise, putting the kept checkpoints on the sheet and the closing line are only tested.
 - **What's saved.** Any swatch, checkpoints or rows are for one of the `--best` widths, with the
-  ranking's yarn and your `--turn`, `--stitch` and `--rows`. That each of those widths is saved is
-  only tested.
+  ranking's yarn and your `--turn`, `--stitch`, `--rows` and `--one-repeat`. That each of those
+  widths is saved is only tested.
 
 The proofs are about the answers that the command gives. They don't say that it always finishes, or
 that a very large swatch fits in memory.

@@ -9,6 +9,7 @@ grep -q ' 28  diamonds' report
 [ "$(wc -c < scarf/width-28.ppm)" -eq $((15 + 3 * 280 * 800)) ]
 
 "$PROGRAM" --help | grep -q usage
+"$PROGRAM" --help | grep -q -- --one-repeat
 
 code=0
 "$PROGRAM" red:6 blue:6 --widths 40-20 2> error || code=$?
