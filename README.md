@@ -93,7 +93,7 @@ Go by each list's closing line, since some scarves need more rows than the table
 
 - **The colors.** The planned scarf takes its colors from the yarn stitch for stitch, and each turn
   uses exactly its share. The uneven scarf does the same with its trial yarn. Reading the colors
-  that you type and drawing either scarf as a swatch are only tested.
+  that you type is only tested.
 - **The repeat.** For each width, with the turns and stitch that you gave, the scarf repeats after
   the reported number of rows, however long it gets, and after no fewer. In moss, only even numbers
   count.
@@ -105,42 +105,44 @@ Go by each list's closing line, since some scarves need more rows than the table
 - **Stripes.** A width is called upright exactly when its shift is 0 and its color changes within a
   row. If it's called across, any change of color in its first two rows has slid off the scarf six
   rows later. Zigzags and speckle are only tested.
-- **The trials.** Every width but speckle is worked from the start of the same trial yarns, made
-  with `--seed`. A trial yarn has the same colors and errors at the same places, however it's
-  divided into rows. That it's your yarn apart from those errors is only tested.
+- **The trials.** Every width but speckle is given the same trial yarns, from their start. A trial
+  yarn has the same colors and errors at the same places, however it's divided into rows. That it's
+  your yarn apart from those errors, and that `--seed` chooses them, are only tested.
 - **The ranking.** It has each width once, and each result comes from that width alone. Diamonds
-  come before stripes, and stripes before speckle. Within each, no width is above one that measured
-  better, and ties go to the narrower.
-- **The checkpoints.** Each has the right color, count, band length and color before it, for the
-  row's last stitch, for a stitch less of yarn (tight) and for a stitch more (loose). If you're at
-  most a stitch off, and the error came before the stitches that you look back over, only the right
-  one of the three agrees with them. The exception is a yarn of two colors that swap at every
-  stitch, where tight and loose look alike. An error within those stitches is only tested, and so is
-  putting the readings into words and columns. If a color of one stitch is lost or doubled, the
-  sheet can't always tell which way you're off.
+  come before stripes, and stripes before speckle. Within each, a higher "survives" comes first,
+  then a higher "intact" before rounding, and then the narrower width.
+- **The checkpoints.** Each has the right color and count for the row's last stitch, for a stitch
+  less of yarn (tight) and for a stitch more (loose). It's also right about how long that color
+  lasts, and which came before it.
+- **Tight or loose.** If you're at most a stitch off, only the right one of those three matches your
+  work. The exception is two colors that swap at every stitch, where tight and loose look alike.
+  This is proved for an error that came before the stitches that you count or look back over. An
+  error among them is only tested, as is the "or red 7" that allows for one. If a color of one
+  stitch is lost or doubled there, nothing may match, and a lost one can wrongly read as tight.
 - **The written rows.** In order, the rows and turns spell out your yarn with nothing skipped or
   doubled, and neighboring entries of a row or a turn differ in color. Each row adds up to the
-  width, and has the planned scarf's colors. It ends on its checkpoint's color and count, less any
-  of those stitches that came before the row. The printed rows are for the ranking's first width.
-  Putting them into words, with no turn after the scarf's last row, is only tested.
+  width, and has the planned scarf's colors. It ends on its checkpoint's color and count, except
+  that a checkpoint also counts any of that color that ran on from before the row. The printed rows
+  are for the ranking's first width. That the scarf's last row has no turn is only tested.
 - **One repeat.** Going round the shortened rows uses the same colors, in each row and each turn, as
-  the full list does. Going round the checkpoints that are kept gives each row its own line of the
-  full table. Either list stops after the reported repeat whenever that's enough. How much longer it
-  is otherwise, putting the kept checkpoints on the sheet and the closing line are only tested.
-- **What's saved.** Any swatch, checkpoints or rows are for one of the `--best` widths, with the
-  ranking's yarn and your `--turn`, `--stitch`, `--rows` and `--one-repeat`. That each of those
-  widths is saved is only tested.
+  the full list does. Going round the shortened checkpoints gives the full list word for word.
+  Either list stops after the reported repeat whenever that's enough to do so. How much longer it is
+  otherwise is only tested, and so is the closing line.
+- **What's saved.** Only the `--best` widths are saved, and each is worked out from the yarn that
+  was ranked, with your `--turn` and `--stitch`. That none of them is missed, and that each file
+  gets the right name and contents, are only tested.
 
-The proofs are about the answers that the command gives. They don't say that it always finishes, or
-that a very large swatch fits in memory.
+The proofs are about what the command works out, and not how it's then worded, drawn or saved. They
+don't say that it always finishes, or that a very large swatch fits in memory.
 
 ## What's only tested
 
 - The limits between the patterns. They were set by eye, and each is tested on it and just past it.
-- How often the trial errors come, and the measures of what survives them.
+- How often the trial errors come, and working out "survives" and "intact" from the trial yarns.
 - That moss changes nothing in the table but the repeat.
-- The pictures, the saving of files and all of the printed text, including that the proved numbers
-  land in the right columns.
+- That the checkpoint sheet follows `--rows` and `--one-repeat`.
+- The pictures, the saving of files and all of the text, including that the proved answers land in
+  the right rows and columns.
 
 Most of these tests compare the program with a plain model that works one stitch at a time, in
 src/helpers.tests and src/model.tests.
