@@ -381,6 +381,26 @@ test "a mistake in the yarn is explained" with scenarios {
   })
 }
 
+test "a name of her own can't share its code with another name" with scenarios {
+  with_tool(() => {
+    expect run_command("-w 12 --written sky=blue:6 white:6 denim=blue:6 white:6")
+      == refusal("sky and denim have the same code. Use one name, or different codes")
+    expect run_command("-w 10 denim=#00F:3 white:2 blue:3 gold:2")
+      == refusal("denim and blue have the same code. Use one name, or different codes")
+  })
+}
+
+test "one name twice, two CSS names, or a name and its bare code are one color" with scenarios {
+  with_tool(() => {
+    colors = "sky=blue:6 gray:6 Sky=#00f:6 grey:6 #0000ff:6 gray:6"
+    expect run_command("-w 12 --written --rows 3 {colors}").stdout.lines().last_items(3) == [
+      "Row 1: 6 sky, 6 gray; turn with 1 sky",
+      "Row 2: 5 sky, 6 gray, 1 sky; turn with 1 sky",
+      "Row 3: 4 sky, 6 gray, 2 sky",
+    ]
+  })
+}
+
 test "long colors that stack or creep sideways aren't stripes across" with scenarios {
   with_tool(() => {
     // One side of this scarf is red and the other blue, until the first error.
