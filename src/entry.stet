@@ -15,6 +15,18 @@ pub table Problem | message: Str {
 }
 
 pub fn read_runs(words: [Text]) -> List<Run> {
+  // The rest of the program tells colors apart by their codes. So a name that she gave with `=`
+  // never shares its code with a different name.
+  claim if succeeds {
+    result.size == words.size and every index, own in result {
+      every other in result {
+        if words[index].has('=') and is_name(other.name) and other.color == own.color {
+          unicode.name_key(other.name) == unicode.name_key(own.name)
+        }
+      }
+    }
+  }
+
   var runs = List<Run>(), named = Map<Text, Color>()
   for word in words {
     run = read_run(word, named) catch problem { fail Invalid { word, problem } }

@@ -42,3 +42,32 @@ test "a name keeps its color however its accent is typed" {
 test "a name can be in a script that writes its vowels as marks" {
   expect read_runs(["{each("लाल", "สีแดง")}=red:4"])[0].color == colors.rgb(255, 0, 0)
 }
+
+// Ways to enter a color, each with the name that it has for her and the code that it stands for.
+table Spelling     | word: Str          | called: Str? | is_own: Bool | code: Str {
+  own              | "sea=aqua:1"       | "sea"        | true         | "#0ff"
+  own_with_capital | "Sea=#0FF:1"       | "sea"        | true         | "#0ff"
+  second_own       | "ice=cyan:1"       | "ice"        | true         | "#0ff"
+  css_made_own     | "aqua=#0ff:1"      | "aqua"       | true         | "#0ff"
+  own_nearby       | "mint=#00fffe:1"   | "mint"       | true         | "#00fffe"
+  css              | "aqua:1"           | "aqua"       | false        | "#0ff"
+  second_css       | "cyan:1"           | "cyan"       | false        | "#0ff"
+  bare_hex         | "#00ffff:1"        | none         | false        | "#0ff"
+  bare_rgb         | "rgb(0,255,255):1" | none         | false        | "#0ff"
+}
+
+fn is_refused(words: [Text]) -> Bool {
+  _ = read_runs(words) catch _ { return true }
+  false
+}
+
+test "a yarn is refused just when a name of her own shares its code with a different name" {
+  spellings = [each(Spelling.all), each(Spelling.all), each(Spelling.all)]
+  has_clash = spellings.any(
+    own => own.is_own and spellings.any(other => {
+      other.code == own.code and other.called is not none and other.called != own.called
+    })
+  )
+
+  expect is_refused(spellings.map(spelling => "{spelling.word}")) == has_clash
+}
