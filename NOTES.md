@@ -25,6 +25,7 @@
 7. Read in order, the written rows and turns spell out my yarn with nothing skipped or doubled. Each
    row adds up to the width, and matches the planned swatch and its checkpoint. That too includes
    the rows that I reach by going round.
+8. Two colors that I named apart myself are never worked as one.
 
 ## Other rules
 
@@ -36,6 +37,8 @@
 - Neighboring runs of one color are one band, even across the end of the sequence. Colors are the
   same if their codes are. A yarn needs two different ones, and a name can't stand for two. Capitals
   make no difference to a name, and nor does how an accent is encoded.
+- Any name before a `=` is your own, even if CSS has it too, so `gray=#808080` is refused beside
+  `grey`. A CSS function such as `rgb(0,0,255)` is a bare code, and not a name.
 - Only an exact repeat of the sequence counts. `red:12 blue:12 red:12 blue:13` is judged on all 49
   stitches, so widths 25 and 37 aren't called diamonds, though they show some.
 - The pattern is the first of these that fits. A share of stitches has to be met with each color in

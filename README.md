@@ -36,6 +36,10 @@ Enter just one repeat. Two that differ by a stitch count as one long one, and so
 are then missed. A color is a CSS name or a code, or you can name your own. Put quotes around a bare
 code, as in `'#f5ecd7:4'`, or your shell may drop the rest of the line.
 
+Colors with the same code are one color, as `gray` and `grey` are, or a name and its bare code. So a
+name that you give with `=` can't have the same code as a different name, yours or CSS's. `sky=blue`
+is refused beside `denim=blue` or `blue`: use one name, or different codes.
+
 `--turn` is how many stitches' worth of yarn your turning chain uses, and a wrong value changes
 every answer, so measure it. This saves 120 rows of just one width, and `--help` lists the other
 options:

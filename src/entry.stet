@@ -14,6 +14,13 @@ pub table Problem | message: Str {
   name_taken      | "that name already stands for another color"
 }
 
+// A name that she gave with `=`, and a different name that has the same code.
+pub data SharedCode { own_name: Text, other_name: Text }
+
+pub fn SharedCode.message(self) -> Text {
+  "{@own_name} and {@other_name} have the same code. Use one name, or different codes"
+}
+
 pub fn read_runs(words: [Text]) -> List<Run> {
   // The rest of the program tells colors apart by their codes. So a name that she gave with `=`
   // never shares its code with a different name.
@@ -28,10 +35,23 @@ pub fn read_runs(words: [Text]) -> List<Run> {
   }
 
   var runs = List<Run>(), named = Map<Text, Color>()
-  for word in words {
+  var own_names = Map<u32, Text>()  // The first name that she gave to each code.
+  for done, word in words {
+    invariant runs.size == done and every index, own in runs {
+      if words[index].has('=') { is_name(own.name) and own_names.has(own.color.rgba) }
+    }
+
     run = read_run(word, named) catch problem { fail Invalid { word, problem } }
     named[unicode.name_key(run.name)] = run.color
+    if word.has('=') { _ = own_names.get_or_insert(run.color.rgba, run.name) }
     runs.push(run)
+  }
+
+  for run in runs {
+    own_name = own_names.get(run.color.rgba) else continue
+    if is_name(run.name) and unicode.name_key(run.name) != unicode.name_key(own_name) {
+      fail SharedCode { own_name, other_name: run.name }
+    }
   }
 
   runs

@@ -37,8 +37,8 @@ test "a turn that uses no yarn lists none, and the last row has no turn" {
 }
 
 test "a color that has two names is one entry, by its first" {
-  expect rows_of("rust=#f00:1 red:2 blue:1 #f00:1", 5, "4", 2)
-    == ["Row 1: 3 rust, 1 blue, 1 rust; turn with 3 rust, 1 blue", "Row 2: 4 rust, 1 blue"]
+  expect rows_of("cyan:1 aqua:2 blue:1 #0ff:1", 5, "4", 2)
+    == ["Row 1: 3 cyan, 1 blue, 1 cyan; turn with 3 cyan, 1 blue", "Row 2: 4 cyan, 1 blue"]
 }
 
 test "a shortened list keeps its last turn, and says how to go on" {
