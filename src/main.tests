@@ -354,6 +354,28 @@ test "saving replaces its own files, and leaves others alone" with scenarios {
   })
 }
 
+fn old_rows_line(width: Int) -> Text {
+  "width-{width}-rows.txt is from an earlier save, and may not match. "
+    + "Add --written to replace it.\n"
+}
+
+test "saving without --written says which rows are old, in the table's order" with scenarios {
+  with_tool(() => {
+    command = "navy:12 wheat:6 firebrick:12 --rows 2 -o scarf"
+    expect run_command("{command} -w 26-32 --written").stdout.ends_with("best 3 in scarf.\n")
+
+    // Width 30 has no rows, and width 31 isn't saved this time.
+    expect run_command("{command} -w 25-31 --turn 1,2").stdout
+      .ends_with("Saved the best 3 in scarf.\n{old_rows_line(27)}{old_rows_line(28)}")
+    expect run_command("{command} -w 28 --turn 3").stdout
+      .ends_with("Saved the best 1 in scarf.\n{old_rows_line(28)}")
+    expect run_command("{command} -w 28 --turn 3 --written").stdout.ends_with("best 1 in scarf.\n")
+    expect run_command("{command} -w 30 --written").exit_code == 0
+    expect run_command("{command} -w 30-31").stdout
+      .ends_with("Saved the best 2 in scarf.\n{old_rows_line(31)}{old_rows_line(30)}")
+  })
+}
+
 test "it fails if it can't save" with scenarios {
   with_tool(() => {
     write_file("taken", "")
