@@ -60,8 +60,10 @@ test "it writes out the rows whatever the pattern, before saying what it saved" 
 }
 
 // Runs the command, and returns the cells that it prints for each width.
-fn printed_findings(command: Str) -> List<List<Text>> {
-  (_, some(rest)) = run_command(command).stdout.cut_text("intact\n") else panic("no table")
+fn printed_findings(command: Str) -> List<List<Text>> { findings_in(run_command(command).stdout) }
+
+fn findings_in(printed: Str) -> List<List<Text>> {
+  (_, some(rest)) = printed.cut_text("intact\n") else panic("no table")
   read_table(rest.cut_text("\n\n").0)
 }
 
@@ -373,6 +375,41 @@ test "saving without --written says which rows are old, in the table's order" wi
     expect run_command("{command} -w 30 --written").exit_code == 0
     expect run_command("{command} -w 30-31").stdout
       .ends_with("Saved the best 2 in scarf.\n{old_rows_line(31)}{old_rows_line(30)}")
+  })
+}
+
+type Few = Int where 1 <= it <= 3
+data Save { narrowest: Few, best: Few, turns: SmallTurns, written: Bool }
+
+test "after any saves, each saved width's rows are new, absent or reported as old" (
+  saves: [Save; 3],
+) with scenarios {
+  with_tool(() => {
+    for index, save in saves {
+      // Each save has its own number of rows, which shows whether a file is new.
+      rows = index + 1
+      options =
+        "--best {save.best} --turn {save.turns} {if save.written { "--written" } else { "" }}"
+      earlier = Map.of([1, 2, 3], width => (width, read_file_bytes("a/width-{width}-rows.txt")))
+      result = run_command("red:4 blue:3 -w {save.narrowest}-3 --rows {rows} -o a {options}")
+
+      best =
+        findings_in(result.stdout).first_items(save.best).filter_map(cells => cells[0].to_int())
+      var ending = "Saved the best {best.size} in a.\n"
+      for width in best {
+        if not save.written and earlier[width] is not none { ending += old_rows_line(width) }
+      }
+
+      expect result.exit_code == 0 and result.stdout.ends_with(ending)
+      for width, old_rows in earlier {
+        path = "a/width-{width}-rows.txt"
+        if save.written and best.has(width) {
+          expect saved(path).contains("Row {rows}:")
+        } else {
+          expect read_file_bytes(path) == old_rows
+        }
+      }
+    }
   })
 }
 
