@@ -26,6 +26,7 @@
    row adds up to the width, and matches the planned swatch and its checkpoint. That too includes
    the rows that I reach by going round.
 8. Two colors that I named apart myself are never worked as one.
+9. After a save, a saved width's written rows are either new, or absent, or reported as old.
 
 ## Other rules
 
@@ -87,8 +88,10 @@
   the yarn's first color can read differently the first time. So a width's two lists may differ in
   length. A list that would leave out no rows is given in full, with no closing line.
 - In the checkpoints and the written rows, a color that has two names goes by its first.
-- Saving replaces files of the same name, and leaves others in the folder alone. That includes an
-  earlier `width-N-rows.txt`, when saving without `--written`.
+- Saving replaces files of the same name, and leaves others in the folder alone. Old written
+  rows are known by the file's name, so they're reported even if they still match.
+- A save that fails stops there, and prints only its error. The folder may then have some new files
+  and some old ones, written rows included, until you save again.
 - A count, a width, a turn, `--rows` and the whole sequence are each at most 1,000,000, which keeps
   the arithmetic within 64 bits. Nothing within that is refused, though some of it isn't practical.
   A swatch takes 4 bytes of memory and 300 of disk for each stitch, or 600 in moss, so the largest

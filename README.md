@@ -71,6 +71,9 @@ whole numbers up to 1,000,000 will do, in either stitch.
     Row 3: 1 teal, 3 navy, 2 wheat, 4 firebrick, 2 gold, 1 teal
 
 With `--out` too, each saved width gets its own rows in a fourth file, such as `width-13-rows.txt`.
+If you save that width again without `--written`, the file is left as it is, and you're told:
+
+    width-13-rows.txt is from an earlier save, and may not match. Add --written to replace it.
 
 ## A whole scarf on one page
 

@@ -7,7 +7,7 @@ import ./entry
 import ./report { describe_yarn, report }
 import ./row_sheet { write_rows }
 import ./scarf { Scarf, Stitch }
-import ./survey { survey }
+import ./survey { Finding, survey }
 import ./swatch { write_ppm }
 import ./tension { uneven_chart }
 import ./trials { Percent, Trials }
@@ -80,7 +80,7 @@ fn run(options: Options) {
   dyed = Yarn(entry.read_runs(options.colors))
   trials = Trials(dyed, options.seed)
   findings = survey(dyed, options.widths, options.turns, options.stitch, trials)
-  var saved_line = ""
+  var saved_lines = ""
   if options.out?.path() is some(folder) {
     best = findings.first_items(options.best)
     io.make_folders(folder)
@@ -88,16 +88,17 @@ fn run(options: Options) {
       save_width(folder, options.scarf(dyed, finding.width), trials, options)
     }
 
-    saved_line = "Saved the best {best.size} in {folder}.\n"
+    saved_lines = "Saved the best {best.size} in {folder}.\n"
+    if not options.written { saved_lines += old_rows_warnings(folder, best) }
   }
 
   text = report(dyed, options.turns, options.stitch, findings)
   if options.written {
     io.write_stdout("{text}\n")
     print_rows(options.scarf(dyed, findings[0].width), options.rows, options.one_repeat)
-    io.write_stdout(saved_line)
+    io.write_stdout(saved_lines)
   } else {
-    io.write_stdout(text + saved_line)
+    io.write_stdout(text + saved_lines)
   }
 }
 
@@ -135,11 +136,26 @@ fn save_width(folder: Path, scarf: Scarf, trials: Trials, options: Options) {
     checkpoint_sheet(scarf, options.rows, options.one_repeat),
   )
   if options.written {
-    io.save_with("{folder}/width-{scarf.width}-rows.txt", add => {
+    io.save_with("{folder}/{rows_file_name(scarf.width)}", add => {
       add("{describe_yarn(scarf.yarn, scarf.turns, scarf.stitch)}\n")
       write_rows(scarf, options.rows, options.one_repeat, add)
     })
   }
+}
+
+fn rows_file_name(width: Count) -> Text { "width-{width}-rows.txt" }
+
+// Returns a line for each of these widths that has written rows in the folder.
+fn old_rows_warnings(folder: Path, saved: [Finding]) -> Text {
+  var lines = ""
+  for finding in saved {
+    name = rows_file_name(finding.width)
+    if io.exists("{folder}/{name}") {
+      lines += "{name} is from an earlier save, and may not match. Add --written to replace it.\n"
+    }
+  }
+
+  lines
 }
 
 fn save_swatch(path: Path, chart: [List<Color>], stitch: Stitch) {
