@@ -45,6 +45,23 @@ test "a note is only there if the table needs it" {
   expect sheet.contains(alternating_note) == has_alternating_note
 }
 
+// Whether the warning is the last paragraph before the columns. It mustn't be anywhere else.
+fn warns_of_lost_stitch(sheet: Str) -> Bool {
+  warning = """
+    A color that lasts one stitch is easy to lose. If one is missing from your work, you've used a
+    stitch too much yarn, whatever the columns say: tighten up.
+    """
+  is_last = sheet.split_text("\n\n").list().last_items(2)[0] == warning
+  expect sheet.count("easy to lose") == if is_last { 1 } else { 0 }
+  is_last
+}
+
+test "she's told to tighten up if she loses a lone stitch, though the columns say tight" {
+  sheet = sheet_of("navy:6 white:1 navy:6 red:6", 19, 1, 80)
+  expect table_of(sheet)[7][1..3] == ["white 1 of 1", "navy 6 of 6 after red, or navy 7"]
+  expect warns_of_lost_stitch(sheet)
+}
+
 fn name_back(made: [Dye], stitches: Int) -> Str {
   made.get(made.size - 1 - stitches)?.name else "none"
 }
