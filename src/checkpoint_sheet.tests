@@ -62,6 +62,36 @@ test "she's told to tighten up if she loses a lone stitch, though the columns sa
   expect warns_of_lost_stitch(sheet)
 }
 
+fn has_warning(colors: Str) -> Bool { warns_of_lost_stitch(sheet_of(colors, 7, 1, 4)) }
+
+test has_warning {
+  "red:1 blue:3"                      => true
+  "blue:99 red:1"                     => true  // These rows never reach the red.
+  "red:1 red:1 blue:3"                => false
+  "red:1 blue:3 red:1"                => false
+
+  // These have another note too.
+  "white:4 red:1 blue:1 red:1 blue:1" => true
+  "red:1 blue:1"                      => true
+}
+
+test "a sheet has the warning just when a color lasts one stitch" (
+  sample: Sample,
+  width: Width,
+  turns: SmallTurns,
+  stitch: Stitch,
+  rows: Rows,
+  one_repeat: Bool,
+) {
+  dyed = sample.yarn()
+  sheet = checkpoint_sheet(Scarf { yarn: dyed, width, turns, stitch }, rows, one_repeat)
+  strand = sample.unwound(3 * sample.size())
+  lengths = strand.chunks_by(dye => dye).map(band => band.size)
+
+  // The bands at either end may have been cut short.
+  expect warns_of_lost_stitch(sheet) == lengths[1..lengths.size - 1].has(1)
+}
+
 fn name_back(made: [Dye], stitches: Int) -> Str {
   made.get(made.size - 1 - stitches)?.name else "none"
 }
@@ -145,7 +175,8 @@ test "a color that lasts a stitch too long at the end of a row reads as tight" {
 // sheet wherever a row could end after that.
 fn expect_each_error_is_read_rightly(sample: Sample) {
   (dyed, rows) = (sample.yarn(), 2 * sample.size() + 4)
-  table = table_of(checkpoint_sheet(Scarf { yarn: dyed, width: 1, turns: Turns.both(0) }, rows))
+  sheet = checkpoint_sheet(Scarf { yarn: dyed, width: 1, turns: Turns.both(0) }, rows)
+  table = table_of(sheet)
   even = sample.unwound(2 * rows)
   is_alternating = even[2..] == even[..even.size - 2]
   var end = 0
@@ -156,8 +187,12 @@ fn expect_each_error_is_read_rightly(sample: Sample) {
       (2, even[..end] + even[end - 1..]),
       (3, even[..end - 1] + even[end..]),
     ] {
-      // Losing a lone stitch can leave the very same stitches as a neighbor that lasts too long.
-      if column == 3 and band.size == 1 { continue }
+      // Losing a lone stitch can leave the very same stitches as a neighbor that lasts too long, so
+      // the sheet has to warn her. She can't lose the yarn's first stitch, since she starts on it.
+      if column == 3 and band.size == 1 {
+        expect end == 1 or warns_of_lost_stitch(sheet)
+        continue
+      }
 
       for row, line in table {
         made = strand[..row + 1]
