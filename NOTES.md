@@ -71,8 +71,10 @@
 - If two colors swap at every stitch, as in `red:1 blue:1`, tight and loose are the same place in
   the yarn. The sheet shows that you're off, and says that either correction works.
 - Losing a color of one stitch is loose, but can leave the same stitches as working tight, as three
-  tans do in `tan:2 red:1`. The sheet then says tight, or none of its columns fits. None may fit if
-  a clue looks back past a lone stitch that came out as two, either.
+  tans do in `tan:2 red:1`. The columns then say tight, or none of them fits. None may fit if a clue
+  looks back past a lone stitch that came out as two, either.
+- If any band lasts one stitch, the last paragraph before the columns says to tighten up if one is
+  missing, even if the sheet's rows never reach that band. `red:1 blue:3 red:1` has no such band.
 - In both moss swatches a stitch is 20 pixels wide and 10 tall. Odd rows touch the right edge and
   even rows the left, and each row's spare 10 pixels are pure white. Every stitch is shaded so that
   it can be counted, and most of it is its exact color. Colors as dark as navy or black are shaded

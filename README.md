@@ -32,6 +32,9 @@ With `--out`, it saves three files for each of the best three widths:
 | `width-28-uneven.ppm` | The same with trial errors in 20% of the colors |
 | `width-28-checkpoints.txt` | Where each row should end, and where it ends if you're tight or loose |
 
+The checkpoints only allow for one stitch of drift. Losing a color that lasts one stitch can read as
+tight, so the sheet for such a yarn tells you to tighten up then, whatever its columns say.
+
 Enter just one repeat. Two that differ by a stitch count as one long one, and some of its diamonds
 are then missed. A color is a CSS name or a code, or you can name your own. Put quotes around a bare
 code, as in `'#f5ecd7:4'`, or your shell may drop the rest of the line.

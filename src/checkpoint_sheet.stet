@@ -1,7 +1,7 @@
 // The page of checkpoints that the crocheter keeps beside her work.
 import colors { Color }
 import unicode
-import ./bands { repeating_bands }
+import ./bands { Band, repeating_bands }
 import ./checkpoints { Checkpoint, Clue, Reading, checkpoint }
 import ./listing { Listing }
 import ./repeat { vertical_repeat }
@@ -29,8 +29,14 @@ const alternating_note = """
   a stitch more of yarn or a stitch less will both put you back on track.
   """
 
+const lone_stitch_note = """
+  A color that lasts one stitch is easy to lose. If one is missing from your work, you've used a
+  stitch too much yarn, whatever the columns say: tighten up.
+  """
+
 pub fn checkpoint_sheet(scarf: Scarf, rows: Count, one_repeat: Bool = false) -> Text {
-  labels = Labels(scarf.yarn)
+  bands = repeating_bands(scarf.yarn)
+  labels = Labels(scarf.yarn, bands)
   var readings = List<List<Text>>()
   var has_far_clue = false, is_alternating = false
   for row in 0..rows {
@@ -54,6 +60,7 @@ pub fn checkpoint_sheet(scarf: Scarf, rows: Count, one_repeat: Bool = false) -> 
   var advice = "{instructions}\n"
   if has_far_clue { advice += "\n{clue_note}\n" }
   if is_alternating { advice += "\n{alternating_note}\n" }
+  if bands.any(band => band.length() == 1) { advice += "\n{lone_stitch_note}\n" }
   "{heading}\n{advice}\n{unicode.format_table(lines, [:right])}{listing.closing_line() else ""}"
 }
 
@@ -75,9 +82,9 @@ fn shorten_checkpoints(scarf: Scarf, readings: [List<Text>]) -> Listing {
 // Each color's name and number of bands, by its code.
 type Labels { names: Map<u32, Text>, band_counts: Map<u32, Int> }
 
-fn Labels.new(yarn: Yarn) -> Labels {
+fn Labels.new(yarn: Yarn, bands: [Band]) -> Labels {
   var band_counts = Map<u32, Int>()
-  for band in repeating_bands(yarn) { band_counts.increment(band.color.rgba) }
+  for band in bands { band_counts.increment(band.color.rgba) }
   Labels { names: yarn.color_names(), band_counts }
 }
 
