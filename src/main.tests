@@ -220,6 +220,17 @@ test "both swatches are drawn in moss" with scenarios {
   })
 }
 
+test "black stitches are shaded with white in both plain swatches" with scenarios {
+  with_tool(() => {
+    expect run_command("black:6 white:6 -w 12 -o a").exit_code == 0
+
+    // The last line of pixels ends with the bottom of the first stitch.
+    ppm = saved("a/{each("width-12.ppm", "width-12-uneven.ppm")}")
+    expect ppm.last_items(30)
+      == [28, 61, 61, 28, 0, 0, 28, 61, 61, 28].flat_map(gray => List.filled(3, u8(gray)))
+  })
+}
+
 test "by default, it has 80 rows and errors in a fifth of the colors" with scenarios {
   sample = Sample { before: [], red: 1, white: 2, after: [] }
   with_tool(() => {
