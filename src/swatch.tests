@@ -45,3 +45,41 @@ test "moss stitches can be counted, in navy and in every gray from black to whit
     }
   }
 }
+
+// Draws one stitch, and returns its lines of pixels.
+fn drawn(color: Color, stitch: Stitch) -> List<List<Color>> {
+  var ppm = List<u8>()
+  write_ppm([[color]], stitch, piece => ppm.extend(piece))
+  pixels = match stitch {
+    :plain => ppm.last_items(300).chunks(3).map(pixel => colors.rgb(pixel[0], pixel[1], pixel[2]))
+    :moss => read_moss_tiles(ppm, 1, 1)[0][0]
+  }
+
+  pixels.chunks(pixels.size / 10).map(line => copy line)
+}
+
+// Expects a stitch to be mostly its exact color, and to have a clear edge along at least half of
+// each side. In Oklab's lightness, the eye can just see a step of 0.02.
+fn expect_countable(color: Color, stitch: Stitch) {
+  lines = drawn(color, stitch)
+  expect 2 * lines.sum(line => line.count(pixel => pixel == color)) > lines.sum(line => line.size)
+  for side in [0, lines[0].size - 1] {
+    steps = lines.map(line => (line[side].to_oklab().0 - color.to_oklab().0).abs())
+    expect 2 * steps.count(step => step >= 0.05) >= steps.size
+  }
+}
+
+test "a stitch of any color can be counted" (red: u8, green: u8, blue: u8, stitch: Stitch) {
+  expect_countable(colors.rgb(red, green, blue), stitch)
+}
+
+test "that holds for every code of three digits" {
+  stitch = each(Stitch.all)
+  for red in 0..=255 by 17 {
+    for green in 0..=255 by 17 {
+      for blue in 0..=255 by 17 {
+        expect_countable(colors.rgb(u8(red), u8(green), u8(blue)), stitch)
+      }
+    }
+  }
+}
