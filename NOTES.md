@@ -27,6 +27,7 @@
    the rows that I reach by going round.
 8. Two colors that I named apart myself are never worked as one.
 9. After a save, a saved width's written rows are either new, or absent, or reported as old.
+10. I can count every stitch in every swatch, whatever its color.
 
 ## Other rules
 
@@ -76,9 +77,9 @@
 - If any band lasts one stitch, the last paragraph before the columns says to tighten up if one is
   missing, even if the sheet's rows never reach that band. `red:1 blue:3 red:1` has no such band.
 - In both moss swatches a stitch is 20 pixels wide and 10 tall. Odd rows touch the right edge and
-  even rows the left, and each row's spare 10 pixels are pure white. Every stitch is shaded so that
-  it can be counted, and most of it is its exact color. Colors as dark as navy or black are shaded
-  with white, in moss only.
+  even rows the left, and each row's spare 10 pixels are pure white.
+- In plain and in moss, every stitch is shaded, and most of it is its exact color. Dark colors, such
+  as black, navy and blue, are shaded with white, and the others with black.
 - `--written` prints `--rows` rows for the table's first width, whatever its pattern, between the
   verdict and any "Saved" line. Within a row or a turn, neighboring stitches of one color are one
   entry. A turn that uses no yarn is just `turn`, and the scarf's last row has none.

@@ -51,16 +51,16 @@ pub fn write_ppm<E>(chart: [List<Color>], stitch: Stitch, add: fn([u8]) fails E)
   for index, row in reverse chart {
     for shadows in tile {
       if index % 2 == 0 { add(margin) }
-      add(scan_line(row, stitch, shadows))
+      add(scan_line(row, shadows))
       if index % 2 == 1 { add(margin) }
     }
   }
 }
 
-fn scan_line(row: [Color], stitch: Stitch, shadows: Str) -> List<u8> {
+fn scan_line(row: [Color], shadows: Str) -> List<u8> {
   var pixels = List<u8>()
   for color in reverse row {
-    if stitch is :moss and hides_shadows(color) {
+    if hides_shadows(color) {
       draw_stitch(edit pixels, color, shadows, shade: 255)
     } else {
       draw_stitch(edit pixels, color, shadows, shade: 0)

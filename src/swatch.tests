@@ -8,16 +8,24 @@ test "a swatch shows every stitch, in its place and its color" (sample: Sample, 
   expect read_swatch(ppm, width, 5) == chart
 }
 
-test "every pixel is its own stitch's color, at most a quarter darker" {
-  (first, second) = (colors.rgb(200, 100, 0), colors.rgb(0, 40, 240))
+test "every pixel is its own stitch's color, at most a quarter darker, or lighter if it's dark" {
+  (light, dark) = each(
+    (colors.rgb(200, 100, 0), colors.rgb(0, 40, 240)),
+    (colors.rgb(64, 64, 64), colors.rgb(63, 63, 63)),
+  )
   var ppm = List<u8>()
-  write_ppm([[first, second], [second, second]], :plain, piece => ppm.extend(piece))
+  write_ppm([[light, dark], [dark, dark]], :plain, piece => ppm.extend(piece))
   pixels = ppm.strip_prefix("P6\n20 20\n255\n") else panic("the wrong header")
   for y in 0..20 {
     for x in 0..20 {
-      color = if x >= 10 and y >= 10 { first } else { second }
+      color = if x >= 10 and y >= 10 { light } else { dark }
       for channel, full in [color.red(), color.green(), color.blue()] {
-        expect 3 * Int(full) / 4 <= pixels[3 * (20 * y + x) + channel] <= full
+        level = pixels[3 * (20 * y + x) + channel]
+        if color == light {
+          expect 3 * Int(full) / 4 <= level <= full
+        } else {
+          expect full <= level <= (3 * Int(full) + 255) / 4
+        }
       }
     }
   }
