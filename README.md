@@ -49,6 +49,22 @@ options:
 
     tmp/main navy:8 cream=#f5ecd7:4 red:8 cream:4 --turn 2 --widths 21 --rows 120 --out scarf
 
+## A zigzag may show diamonds
+
+A pattern's name is a guess. When colors come round twice in one repeat, a width that's called a
+zigzag may show diamonds:
+
+    $ tmp/main teal:5 gold:10 teal:9 gold:12 -w 15 --turn 2 -o scarf
+    ...
+    width  pattern          shift  repeat  survives  intact
+       15  stripes, zigzag     -2      36       30%   91.5%
+    ...
+    None of these widths makes diamonds.
+    Saved the best 1 in scarf.
+
+Its swatch has a column of them. The "survives" is the zigzag's, and not the diamonds'. So with a
+yarn like this, look at the swatch.
+
 ## Moss stitch and written rows
 
 Most argyle is crocheted in moss stitch, with colors of two to four stitches. With `--stitch moss`,

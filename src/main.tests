@@ -150,6 +150,13 @@ test "it says so if there are no diamonds" with scenarios {
   })
 }
 
+test "README.md's zigzag keeps that name, though its swatch shows diamonds" with scenarios {
+  with_tool(() => {
+    expect printed_findings("teal:5 gold:10 teal:9 gold:12 -w 15 --turn 2")
+      == [["15", "stripes, zigzag", "-2", "36", "30%", "91.5%"]]
+  })
+}
+
 fn saved(path: Str) -> List<u8> { read_file_bytes(path) else panic("{path} wasn't saved") }
 
 test "it saves swatches of the best widths" with scenarios {
