@@ -2,11 +2,8 @@
 
 ## Open questions
 
-- Is a longer list what you want when going round one repeat would mislead you? The table's repeat
-  only counts what shows. `red:4 blue:1 red:4 gold:1 -w 4` repeats after 1 row, but one turn takes
-  blue and the next gold. In `red:6 blue:6 red:4 -w 3`, row 1 ends on red 3, and a repeat later on
-  red 7. Rules 5 and 7 come first, so `--one-repeat` lists more rows there, as set out below. It
-  also does if an early checkpoint only lacks the color before it, so that later rows keep that.
+- Should a save that fails partway report old written rows too? Rule 9 is taken to be about saves
+  that finish, since the report follows the "Saved" line. One that fails gives just its error.
 
 ## Rules that always hold
 
@@ -87,6 +84,9 @@
   the closing line says always gives the full list word for word. Each list stops after its width's
   repeat in the table, if that's right for all of `--rows`. Otherwise it goes round the fewest whole
   repeats that bring the yarn and the turns back to where they began.
+- A longer list is right wherever going round one repeat would mislead you, even if a checkpoint
+  would only lack the color before it. `red:4 blue:1 red:4 gold:1 -w 4` repeats after 1 row, but
+  lists more, since one turn takes blue and the next gold.
 - Written rows always go back to row 1. Checkpoints go back to the earliest row that will do, since
   the yarn's first color can read differently the first time. So a width's two lists may differ in
   length. A list that would leave out no rows is given in full, with no closing line.
@@ -99,5 +99,6 @@
   the arithmetic within 64 bits. Nothing within that is refused, though some of it isn't practical.
   A swatch takes 4 bytes of memory and 300 of disk for each stitch, or 600 in moss, so the largest
   runs out of memory. The trials visit every band that a width uses, so widths 1-3000 take nine
-  times as long as 1-1000. A checkpoint may look through every color that was entered.
+  times as long as 1-1000, and a very wide range is allowed to be slow. A checkpoint may look
+  through every color that was entered.
 - It exits with 2 for a mistake in the command line, and 1 if it can't save or print.

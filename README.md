@@ -119,7 +119,10 @@ Go by each list's closing line, since some scarves need more rows than the table
 
 - **The colors.** The planned scarf takes its colors from the yarn stitch for stitch, and each turn
   uses exactly its share. The uneven scarf does the same with its trial yarn. Reading the colors
-  that you type is only tested.
+  that you type is only tested, apart from the next point.
+- **Your own names.** If a yarn is accepted, no name that you gave with `=` has the same code as a
+  different name. Telling a name from a bare code is only tested, and so is that other yarns are
+  accepted.
 - **The repeat.** For each width, with the turns and stitch that you gave, the scarf repeats after
   the reported number of rows, however long it gets, and after no fewer. In moss, only even numbers
   count.
@@ -166,7 +169,9 @@ don't say that it always finishes, or that a very large swatch fits in memory.
 - The limits between the patterns. They were set by eye, and each is tested on it and just past it.
 - How often the trial errors come, and working out "survives" and "intact" from the trial yarns.
 - That moss changes nothing in the table but the repeat.
-- That the checkpoint sheet follows `--rows` and `--one-repeat`.
+- That the checkpoint sheet follows `--rows` and `--one-repeat`, and warns of a color of one stitch.
+- That old written rows are reported, and left as they are.
+- That a stitch of any color can be counted in a swatch.
 - The pictures, the saving of files and all of the text, including that the proved answers land in
   the right rows and columns.
 

@@ -84,3 +84,7 @@ NOTES.md allows each of these too. The worst is first, and the four above are st
    stitches off, and none at two. Should the sheet say how far it can be trusted?
 4. **Black stitches can't be counted in a plain swatch.** In `black:6 white:6 -w 12 -o scarf`, each
    black stretch is one solid block. Moss shades dark colors with white. Should plain do so too?
+
+## 2027-01-08
+
+The owner has answered all eight points above, and NOTES.md and README.md have the rules.
