@@ -121,8 +121,8 @@ Go by each list's closing line, since some scarves need more rows than the table
   uses exactly its share. The uneven scarf does the same with its trial yarn. Reading the colors
   that you type is only tested, apart from the next point.
 - **Your own names.** If a yarn is accepted, no name that you gave with `=` has the same code as a
-  different name. Telling a name from a bare code is only tested, and so is that other yarns are
-  accepted.
+  different name. Picking out the names and telling them from bare codes are only tested, and so is
+  that other yarns are accepted.
 - **The repeat.** For each width, with the turns and stitch that you gave, the scarf repeats after
   the reported number of rows, however long it gets, and after no fewer. In moss, only even numbers
   count.

@@ -37,6 +37,7 @@ pub fn read_runs(words: [Text]) -> List<Run> {
   var runs = List<Run>(), named = Map<Text, Color>()
   var own_names = Map<u32, Text>()  // The first name that she gave to each code.
   for done, word in words {
+    // Each code that she has named so far is in `own_names`.
     invariant runs.size == done and every index, own in runs {
       if words[index].has('=') { is_name(own.name) and own_names.has(own.color.rgba) }
     }
