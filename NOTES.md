@@ -1,10 +1,5 @@
 # Notes
 
-## Open questions
-
-- Should a save that fails partway report old written rows too? Rule 9 is taken to be about saves
-  that finish, since the report follows the "Saved" line. One that fails gives just its error.
-
 ## Rules that always hold
 
 1. The colors follow my yarn stitch for stitch. No stitch is skipped or used twice, and the ones
@@ -23,23 +18,27 @@
    row adds up to the width, and matches the planned swatch and its checkpoint. That too includes
    the rows that I reach by going round.
 8. Two colors that I named apart myself are never worked as one.
-9. After a save, a saved width's written rows are either new, or absent, or reported as old.
+9. After a save that finishes, a saved width's written rows are either new, or absent, or reported
+   as old. A save that fails gives just its error, and exits with 1.
 10. I can count every stitch in every swatch, whatever its color.
 
 ## Other rules
 
+### The yarn
+
 - Row 1 starts on the first stitch entered, and a turn follows each row. The foundation chain isn't
   counted. To start partway through a color, split it, as in `red:2 blue:6 red:4`.
-- `--turn A,B` spends A stitches after rows 1, 3, 5… and B after rows 2, 4, 6…, and `--turn N` means
-  `N,N`. The turn's line gives both only if they differ. In moss, `Worked in moss stitch.` follows
+- Neighboring runs of one color are one band, even across the end of the sequence. A yarn needs two
+  different colors.
+- A name can't stand for two colors. Capitals make no difference to it, and nor does how an accent
+  is encoded. Any name before a `=` is your own, even if CSS has it too, so `gray=#808080` is
+  refused beside `grey`. A CSS function such as `rgb(0,0,255)` is a bare code, and not a name. In
+  the checkpoints and the written rows, a color that has two names goes by its first.
+- The turn's line gives two turns only if they differ. In moss, `Worked in moss stitch.` follows
   that line wherever it appears.
-- Neighboring runs of one color are one band, even across the end of the sequence. Colors are the
-  same if their codes are. A yarn needs two different ones, and a name can't stand for two. Capitals
-  make no difference to a name, and nor does how an accent is encoded.
-- Any name before a `=` is your own, even if CSS has it too, so `gray=#808080` is refused beside
-  `grey`. A CSS function such as `rgb(0,0,255)` is a bare code, and not a name.
-- Only an exact repeat of the sequence counts. `red:12 blue:12 red:12 blue:13` is judged on all 49
-  stitches, so widths 25 and 37 aren't called diamonds, though they show some.
+
+### Patterns and trials
+
 - The pattern is the first of these that fits. A share of stitches has to be met with each color in
   turn left out as the background.
   - Stripes, across: half of the stitches are in bands that are at least a row long, and the shift
@@ -58,43 +57,45 @@
   are equally common, and the first band has none.
 - A row stays in pattern if the errors since the row two below leave it the same pattern, moving in
   the same direction. A width survives a level if 90% of rows do, there and at every lower level.
-- Widths of one kind are ranked by the level survived, then by intact rows, then narrowest first.
-  So the best is the most forgiving, and flat diamonds can rank above taller ones. Speckle isn't
-  tried.
+- The best width is the most forgiving, so flat diamonds can rank above taller ones.
+
+### Checkpoints and written rows
+
 - A checkpoint gives a color and a count, and the color before it if the sequence has that color
   more than once. Where tight and loose have the same color and count, each names the nearest
   earlier stitch that differs instead, as in `blue 1 of 1 with white 2 back`. If the row
   should end on a color's first stitch, tight also gives the color before it lasting a stitch too
   long, as in `red 8 of 8, or red 9`.
-- If two colors swap at every stitch, as in `red:1 blue:1`, tight and loose are the same place in
-  the yarn. The sheet shows that you're off, and says that either correction works.
-- Losing a color of one stitch is loose, but can leave the same stitches as working tight, as three
-  tans do in `tan:2 red:1`. The columns then say tight, or none of them fits. None may fit if a clue
-  looks back past a lone stitch that came out as two, either.
-- If any band lasts one stitch, the last paragraph before the columns says to tighten up if one is
-  missing, even if the sheet's rows never reach that band. `red:1 blue:3 red:1` has no such band.
-- In both moss swatches a stitch is 20 pixels wide and 10 tall. Odd rows touch the right edge and
-  even rows the left, and each row's spare 10 pixels are pure white.
-- In plain and in moss, every stitch is shaded, and most of it is its exact color. Dark colors, such
-  as black, navy and blue, are shaded with white, and the others with black.
+- Colors of one stitch limit what the checkpoints can tell you. If any band lasts one stitch, the
+  last paragraph before the columns says to tighten up if one is missing, even if the sheet's rows
+  never reach that band. `red:1 blue:3 red:1` has no such band. Losing one is loose, but can leave
+  the same stitches as working tight, as three tans do in `tan:2 red:1`. The columns then say tight,
+  or none of them fits. None may fit if a clue looks back past a lone stitch that came out as two,
+  either. If two colors swap at every stitch, as in `red:1 blue:1`, the sheet shows that you're off,
+  and says that either correction works.
 - `--written` prints `--rows` rows for the table's first width, whatever its pattern, between the
   verdict and any "Saved" line. Within a row or a turn, neighboring stitches of one color are one
   entry. A turn that uses no yarn is just `turn`, and the scarf's last row has none.
-- `--one-repeat` shortens the printed rows, the saved rows and the checkpoints, and going round as
-  the closing line says always gives the full list word for word. Each list stops after its width's
-  repeat in the table, if that's right for all of `--rows`. Otherwise it goes round the fewest whole
-  repeats that bring the yarn and the turns back to where they began.
-- A longer list is right wherever going round one repeat would mislead you, even if a checkpoint
-  would only lack the color before it. `red:4 blue:1 red:4 gold:1 -w 4` repeats after 1 row, but
-  lists more, since one turn takes blue and the next gold.
-- Written rows always go back to row 1. Checkpoints go back to the earliest row that will do, since
-  the yarn's first color can read differently the first time. So a width's two lists may differ in
-  length. A list that would leave out no rows is given in full, with no closing line.
-- In the checkpoints and the written rows, a color that has two names goes by its first.
-- Saving replaces files of the same name, and leaves others in the folder alone. Old written
-  rows are known by the file's name, so they're reported even if they still match.
-- A save that fails stops there, and prints only its error. The folder may then have some new files
-  and some old ones, written rows included, until you save again.
+- Going round a shortened list as its closing line says always gives the full list word for word.
+  The list stops after its width's repeat in the table, if that's right for all of `--rows`. It
+  isn't if a checkpoint would so much as lack the color before it, or if a turn would take another
+  color, as in `red:4 blue:1 red:4 gold:1 -w 4`. The list then goes round the fewest whole repeats
+  that bring the yarn and the turns back to where they began. Written rows always go back to row 1,
+  and checkpoints to the earliest row that will do, so a width's two lists may differ in length. A
+  list that would leave out no rows has no closing line.
+
+### Swatches and saving
+
+- In both moss swatches a stitch is 20 pixels wide and 10 tall. Odd rows touch the right edge and
+  even rows the left, and each row's spare 10 pixels are pure white.
+- Every stitch is shaded, and most of it is its exact color. Dark colors, such as black, navy and
+  blue, are shaded with white, and the others with black.
+- Saving replaces files of the same name, and no others. Old written rows are known by the file's
+  name, so they're reported even if they still match. A save stops at its first failure, so the
+  folder may then have some new files and some old ones, written rows included.
+
+### Limits and exit codes
+
 - A count, a width, a turn, `--rows` and the whole sequence are each at most 1,000,000, which keeps
   the arithmetic within 64 bits. Nothing within that is refused, though some of it isn't practical.
   A swatch takes 4 bytes of memory and 300 of disk for each stitch, or 600 in moss, so the largest
