@@ -1,4 +1,5 @@
-import ./helpers { Sample, yarn_of }
+import ./model { unwind }
+import ./samples { Sample, yarn_of }
 
 fn lengths(colors: Str) -> List<Int> { repeating_bands(yarn_of(colors)).map(band => band.length()) }
 
@@ -12,7 +13,7 @@ test lengths {
 
 test "the bands, over and over, spell out the yarn" (sample: Sample) {
   bands = repeating_bands(sample.yarn())
-  strand = sample.unwound(300)
+  strand = unwind(sample, 300)
   var position = bands[0].start
   for _ in 0..4 {
     for band in bands {

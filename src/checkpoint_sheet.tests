@@ -1,6 +1,6 @@
-import ./helpers {
-  Dye, Rows, Sample, SmallTurns, Width, go_round, plain_repeat, read_table, yarn_for, yarn_of,
-}
+import ./model { plain_repeat, unwind, yarn_for }
+import ./readers { go_round, read_table }
+import ./samples { Dye, Rows, Sample, SmallTurns, Width, yarn_of }
 import ./scarf { Stitch }
 import ./turns { Turn, Turns }
 
@@ -85,7 +85,7 @@ test "a sheet has the warning just when a color lasts one stitch" (
 ) {
   dyed = sample.yarn()
   sheet = checkpoint_sheet(Scarf { yarn: dyed, width, turns, stitch }, rows, one_repeat)
-  strand = sample.unwound(3 * sample.size())
+  strand = unwind(sample, 3 * sample.size())
   lengths = strand.chunks_by(dye => dye).map(band => band.size)
 
   // The bands at either end may have been cut short.
@@ -119,7 +119,7 @@ fn is_what_she_sees(cell: Str, made: [Dye]) -> Bool {
 fn expect_only_the_right_column_fits(sample: Sample, width: Count, turns: Turns) {
   dyed = sample.yarn()
   sheet = checkpoint_sheet(Scarf { yarn: dyed, width, turns }, 10)
-  strand = sample.unwound(yarn_for(width, turns, 10) + 40)
+  strand = unwind(sample, yarn_for(width, turns, 10) + 40)
   is_alternating = strand[2..] == strand[..strand.size - 2]
   table = table_of(sheet)
   expect table.map(line => line[0]) == List.filled_by(10, row => "{row + 1}")
@@ -177,7 +177,7 @@ fn expect_each_error_is_read_rightly(sample: Sample) {
   (dyed, rows) = (sample.yarn(), 2 * sample.size() + 4)
   sheet = checkpoint_sheet(Scarf { yarn: dyed, width: 1, turns: Turns.both(0) }, rows)
   table = table_of(sheet)
-  even = sample.unwound(2 * rows)
+  even = unwind(sample, 2 * rows)
   is_alternating = even[2..] == even[..even.size - 2]
   var end = 0
   for band in even[..rows].chunks_by(dye => dye) {

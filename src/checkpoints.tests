@@ -1,4 +1,5 @@
-import ./helpers { Dye, Sample, SmallTurns, Width, yarn_for }
+import ./model { unwind, yarn_for }
+import ./samples { Dye, Sample, SmallTurns, Width }
 
 // Looks back over the stitches that were made, as the crocheter would.
 fn count_back(made: [Dye]) -> (Color, Int, Color?) {
@@ -17,7 +18,7 @@ test "a checkpoint matches the work, whether it's right or a stitch off" (
   turns: SmallTurns,
 ) {
   dyed = sample.yarn()
-  strand = sample.unwound(yarn_for(width, turns, 10) + 1)
+  strand = unwind(sample, yarn_for(width, turns, 10) + 1)
   for row in 0..10 {
     used = yarn_for(width, turns, row) + width
     found = checkpoint(Scarf { yarn: dyed, width, turns }, row)

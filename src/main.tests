@@ -1,10 +1,8 @@
 // These tests run the real main on a simulated machine.
 import server/scenarios { CommandResult, read_file_bytes, run_command, write_file }
-import ./helpers {
-  Sample, SmallTurns, Width, crochet, plain_repeat, read_moss_swatch, read_swatch, read_table,
-  turns_of, yarn_for,
-}
-import ./model { PlainYarn, plain_tolerance, plain_trial }
+import ./model { PlainYarn, crochet, plain_repeat, plain_tolerance, plain_trial, unwind, yarn_for }
+import ./readers { read_moss_swatch, read_swatch, read_table }
+import ./samples { Sample, SmallTurns, Width, turns_of }
 
 fn with_tool(scene: fn()) { scenarios.run(main, autostart: false, scene) }
 
@@ -160,7 +158,7 @@ test "README.md's zigzag keeps that name, though its swatch shows diamonds" with
 fn saved(path: Str) -> List<u8> { read_file_bytes(path) else panic("{path} wasn't saved") }
 
 test "it saves swatches of the best widths" with scenarios {
-  strand = Sample { before: [], red: 6, white: 5, after: [(:blue, 7)] }.unwound(200)
+  strand = unwind(Sample { before: [], red: 6, white: 5, after: [(:blue, 7)] }, 200)
   with_tool(() => {
     result = run_command("red:6 white:5 blue:7 -w 13-19 --turn 2 --rows 9 --best 2 --out a/b")
     expect result.stdout.ends_with("Saved the best 2 in a/b.\n")
@@ -222,7 +220,7 @@ test "both swatches are drawn in moss" with scenarios {
     expect run_command("{sample.typed()} -w 8 --stitch moss --turn 0,1 --rows 9 -o a").exit_code
       == 0
     expect read_moss_swatch(saved("a/width-8.ppm"), 8, 9)
-      == crochet(sample.unwound(90), 8, turns, 9)
+      == crochet(unwind(sample, 90), 8, turns, 9)
     expect read_moss_swatch(saved("a/width-8-uneven.ppm"), 8, 9) == crochet(uneven, 8, turns, 9)
   })
 }
@@ -271,7 +269,7 @@ test "the checkpoints allow for --turn, and cover --rows" with scenarios {
 }
 
 test "the checkpoints and the planned swatch allow for a turn at each edge" with scenarios {
-  strand = Sample { before: [], red: 6, white: 7, after: [] }.unwound(30)
+  strand = unwind(Sample { before: [], red: 6, white: 7, after: [] }, 30)
   with_tool(() => {
     expect run_command("red:6 white:7 -w 5 --turn 0,1 --rows 4 --out a").exit_code == 0
     sheet = saved("a/width-5-checkpoints.txt").utf8_lossy()

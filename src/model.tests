@@ -1,25 +1,72 @@
-// A plain model of the rules in NOTES.md, which counts stitches one at a time. It calls none of the
-// code that it checks.
+// Plain models of the yarn, the scarf and the rules in NOTES.md, which count stitches one at a
+// time. They call none of the code that they check.
+import colors { Color }
 import random
-import ./helpers { Dye, Sample, yarn_for }
 import ./pattern { Pattern }
+import ./samples { Dye, Sample }
+import ./scarf { Stitch }
 import ./turns { Turns }
 
+// Returns at least `size` stitches, pulled off the ball one at a time.
+pub fn unwind(sample: Sample, size: Int) -> List<Dye> {
+  var strand = List<Dye>()
+  while strand.size < size {
+    for (dye, stitches) in sample.runs() {
+      for _ in 0..stitches { strand.push(dye) }
+    }
+  }
+
+  strand
+}
+
+// Returns the yarn that some rows use, each with the turn after it.
+pub fn yarn_for(width: Int, turns: Turns, rows: Int) -> Int {
+  rows * width + rows.ceil_div(2) * turns.first + rows / 2 * turns.second
+}
+
+// Makes a scarf with a hook that moves one stitch at a time, and turns at each edge.
+pub fn crochet(strand: [Dye], width: Int, turns: Turns, rows: Int) -> List<List<Color>> {
+  var chart = List<List<Color>>(), used = 0, is_returning = false
+  for _ in 0..rows {
+    var row = List<Color>()
+    for _ in 0..width {
+      row.insert(if is_returning { 0 } else { row.size }, strand[used].color)
+      used += 1
+    }
+
+    chart.push(row)
+    used += if is_returning { turns.second } else { turns.first }
+    is_returning = not is_returning
+  }
+
+  chart
+}
+
+// Returns the first shift at which a long scarf matches itself.
+pub fn plain_repeat(sample: Sample, width: Int, turns: Turns, stitch: Stitch) -> Int {
+  height = 4 * sample.size()
+  chart = crochet(unwind(sample, yarn_for(width, turns, height)), width, turns, height)
+  step = if stitch is :moss { 2 } else { 1 }
+  var shift = step
+  while chart[shift..] != chart[..height - shift] { shift += step }
+  shift
+}
+
 // A stitch, with the length of its band and how many stitches of that band come before it.
-data Stitch { dye: Dye, band_length: Int, offset: Int }
+data BandStitch { dye: Dye, band_length: Int, offset: Int }
 
 // The stitches of the yarn's shortest repeat.
-pub type PlainYarn { stitches: List<Stitch> }
+pub type PlainYarn { stitches: List<BandStitch> }
 
 pub fn PlainYarn.new(sample: Sample) -> PlainYarn {
-  strand = sample.unwound(3 * sample.size())
+  strand = unwind(sample, 3 * sample.size())
   var period = 1
   while strand[period..] != strand[..strand.size - period] { period += 1 }
 
-  var stitches = List<Stitch>()
+  var stitches = List<BandStitch>()
   for band in strand.chunks_by(dye => dye) {
     for offset, dye in band {
-      stitches.push(Stitch { dye, band_length: band.size, offset })
+      stitches.push(BandStitch { dye, band_length: band.size, offset })
     }
   }
 
@@ -49,7 +96,7 @@ pub fn PlainYarn.pattern(self, width: Int, shift: Int) -> Pattern {
   if 3 * width <= 2 * period { :zigzag } else { :diamonds }
 }
 
-fn PlainYarn.has_share(self, one_in: Int, counts: fn(Stitch) -> Bool) -> Bool {
+fn PlainYarn.has_share(self, one_in: Int, counts: fn(BandStitch) -> Bool) -> Bool {
   Dye.all.all(background => {
     rest = @stitches.filter(stitch => stitch.dye != background)
     one_in * rest.count(stitch => counts(stitch)) >= rest.size
@@ -68,7 +115,7 @@ pub fn plain_trial(
   unevenness: Int,
   size: Int,
 ) -> List<TrialStitch> {
-  even = sample.unwound(1)
+  even = unwind(sample, 1)
   var errors = random.stream(seed, trial / 2), strand = List<TrialStitch>(), start = 0
   while strand.size < size {
     dye = even[start % even.size]

@@ -1,5 +1,5 @@
-import ./helpers { Sample, SmallTurns, Width, crochet, yarn_for, yarn_of }
-import ./model { PlainYarn }
+import ./model { PlainYarn, crochet, unwind, yarn_for }
+import ./samples { Sample, SmallTurns, Width, yarn_of }
 import ./turns { Turns }
 import ./yarn { Count }
 
@@ -100,7 +100,7 @@ test "the charts of small yarns show what they're said to" (sample: Sample, turn
   classifier = Classifier(dyed)
   for width in 1..=40 {
     shift = classifier.shift(Scarf { yarn: dyed, width, turns })
-    chart = crochet(sample.unwound(yarn_for(width, turns, 8)), width, turns, 8)
+    chart = crochet(unwind(sample, yarn_for(width, turns, 8)), width, turns, 8)
 
     // The two sets of rows slide in opposite directions, by just the shift.
     for row in 0..6 {
@@ -116,7 +116,7 @@ test "the charts of small yarns show what they're said to" (sample: Sample, turn
       expect chart[2..] != chart[..6]
 
       // At least two colors last longer than the shift, so their diagonals have no gaps.
-      strand = sample.unwound(2 * dyed.sequence.size)
+      strand = unwind(sample, 2 * dyed.sequence.size)
       joined = strand.chunks_by(dye => dye).filter(band => band.size > shift.abs())
       expect Set.of(joined.map(band => band[0])).size >= 2
     }

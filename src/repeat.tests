@@ -1,4 +1,5 @@
-import ./helpers { Sample, SmallTurns, Width, plain_repeat, yarn_of }
+import ./model { plain_repeat }
+import ./samples { Sample, SmallTurns, Width, yarn_of }
 import ./scarf { Stitch }
 import ./turns { Turn, Turns }
 import ./yarn { Count }

@@ -1,4 +1,6 @@
-import ./helpers { Rows, Sample, SmallTurns, Width, go_round, plain_repeat, turns_of, yarn_of }
+import ./model { plain_repeat }
+import ./readers { go_round }
+import ./samples { Rows, Sample, SmallTurns, Width, turns_of, yarn_of }
 import ./scarf { Stitch }
 import ./turns { Turns }
 

@@ -1,4 +1,5 @@
-import ./helpers { Dye, Sample, SmallTurns, Width, crochet, turns_of, yarn_for, yarn_of }
+import ./model { crochet, unwind, yarn_for }
+import ./samples { Dye, Sample, SmallTurns, Width, turns_of, yarn_of }
 
 fn letters(scarf: Scarf, rows: Count) -> List<Text> {
   scarf.chart(rows)
@@ -26,5 +27,5 @@ test "each edge has its own turn" {
 test "the chart is what a hook would make" (sample: Sample, width: Width, turns: SmallTurns) {
   dyed = sample.yarn()
   expect Scarf { yarn: dyed, width, turns }.chart(12)
-    == crochet(sample.unwound(yarn_for(width, turns, 12)), width, turns, 12)
+    == crochet(unwind(sample, yarn_for(width, turns, 12)), width, turns, 12)
 }

@@ -1,4 +1,4 @@
-import ./helpers { Sample, SmallTurns, Width, yarn_of }
+import ./samples { Sample, SmallTurns, Width, yarn_of }
 
 fn findings_of(colors: Str, narrowest: Count, widest: Count) -> List<Finding> {
   dyed = yarn_of(colors)

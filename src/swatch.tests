@@ -1,8 +1,10 @@
-import ./helpers { Sample, Width, crochet, read_moss_swatch, read_moss_tiles, read_swatch }
+import ./model { crochet, unwind }
+import ./readers { read_moss_swatch, read_moss_tiles, read_swatch }
+import ./samples { Sample, Width }
 import ./turns { Turns }
 
 test "a swatch shows every stitch, in its place and its color" (sample: Sample, width: Width) {
-  chart = crochet(sample.unwound(5 * (width + 1)), width, Turns.both(1), 5)
+  chart = crochet(unwind(sample, 5 * (width + 1)), width, Turns.both(1), 5)
   var ppm = List<u8>()
   write_ppm(chart, :plain, piece => ppm.extend(piece))
   expect read_swatch(ppm, width, 5) == chart
@@ -33,7 +35,7 @@ test "every pixel is its own stitch's color, at most a quarter darker, or lighte
 
 test "a moss swatch sets each row half a stitch over" (sample: Sample, width: Width) {
   rows = each(1, 4)
-  chart = crochet(sample.unwound(rows * (width + 1)), width, Turns.both(1), rows)
+  chart = crochet(unwind(sample, rows * (width + 1)), width, Turns.both(1), rows)
   var ppm = List<u8>()
   write_ppm(chart, :moss, piece => ppm.extend(piece))
   expect read_moss_swatch(ppm, width, rows) == chart

@@ -1,5 +1,5 @@
-import ./helpers { Sample, SmallTurns, Width, crochet, turns_of, yarn_for, yarn_of }
-import ./model { plain_tolerance, plain_trial }
+import ./model { crochet, plain_tolerance, plain_trial, unwind, yarn_for }
+import ./samples { Sample, SmallTurns, Width, turns_of, yarn_of }
 import ./turns { Turns }
 
 fn tolerance_of(colors: Str, width: Count) -> Tolerance {
@@ -64,7 +64,7 @@ test "with no errors, the trial scarf is the planned one" (
 ) {
   dyed = sample.yarn()
   expect uneven_chart(Scarf { yarn: dyed, width, turns }, 12, Trials(dyed, 1), 0)
-    == crochet(sample.unwound(yarn_for(width, turns, 12)), width, turns, 12)
+    == crochet(unwind(sample, yarn_for(width, turns, 12)), width, turns, 12)
 }
 
 test "with errors, it follows its trial yarn stitch for stitch, turns included" (

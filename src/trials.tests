@@ -1,4 +1,5 @@
-import ./helpers { Sample, Width, yarn_of }
+import ./model { unwind }
+import ./samples { Sample, Width, yarn_of }
 
 fn colors_of(take strand: Strand, stitches: Int) -> List<Color> {
   var seen = List<Color>()
@@ -19,7 +20,7 @@ fn errors_seen(seed: Int, trial: Int, unevenness: Percent) -> List<Int> {
 
 test "an even tension follows the yarn exactly" (sample: Sample, seed: Int) {
   trials = Trials(sample.yarn(), seed)
-  expected = sample.unwound(200).map(dye => dye.color)
+  expected = unwind(sample, 200).map(dye => dye.color)
   expect colors_of(trials.strand(0, 0), expected.size) == expected
 }
 

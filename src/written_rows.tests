@@ -1,5 +1,6 @@
 import ./checkpoints { checkpoint }
-import ./helpers { Dye, Sample, SmallTurns, Width, yarn_for }
+import ./model { unwind, yarn_for }
+import ./samples { Dye, Sample, SmallTurns, Width }
 
 fn count_off(strand: [Dye]) -> List<Stretch> {
   strand.chunks_by(dye => dye).map(same => Stretch { color: same[0].color, stitches: same.size })
@@ -12,7 +13,7 @@ test "the rows and turns count off the yarn, and each row ends on its checkpoint
 ) {
   dyed = sample.yarn()
   scarf = Scarf { yarn: dyed, width, turns }
-  strand = sample.unwound(yarn_for(width, turns, 10))
+  strand = unwind(sample, yarn_for(width, turns, 10))
   for row in 0..10 {
     piece = strand[yarn_for(width, turns, row)..yarn_for(width, turns, row + 1)]
     written = written_row(scarf, row)

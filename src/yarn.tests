@@ -1,8 +1,9 @@
-import ./helpers { Sample, yarn_of }
+import ./model { unwind }
+import ./samples { Sample, yarn_of }
 
 test "a yarn gives its colors in order, again and again" (sample: Sample) {
   dyed = sample.yarn()
-  for position, dye in sample.unwound(150) { expect dyed.color_at(position) == dye.color }
+  for position, dye in unwind(sample, 150) { expect dyed.color_at(position) == dye.color }
 }
 
 test "a yarn needs two colors, however they're spelled" {
