@@ -1,7 +1,7 @@
 // These tests run the real main on a simulated machine.
 import server/scenarios { CommandResult, read_file_bytes, run_command, write_file }
 import ./model { PlainYarn, crochet, plain_repeat, plain_tolerance, plain_trial, unwind, yarn_for }
-import ./readers { read_moss_swatch, read_swatch, read_table }
+import ./readers { read_swatch, read_table, read_tiles }
 import ./samples { Sample, SmallTurns, Width, turns_of }
 
 fn with_tool(scene: fn()) { scenarios.run(main, autostart: false, scene) }
@@ -165,7 +165,8 @@ test "it saves swatches of the best widths" with scenarios {
     for width in 13..=19 {
       path = "a/b/width-{width}.ppm"
       if width is 15 | 17 {
-        expect read_swatch(saved(path), width, 9) == crochet(strand, width, Turns.both(2), 9)
+        expect read_swatch(saved(path), :plain, width, 9)
+          == crochet(strand, width, Turns.both(2), 9)
       } else {
         expect read_file_bytes(path) is none
       }
@@ -180,8 +181,8 @@ test "the uneven swatch follows --uneven, and the planned one doesn't" with scen
 
     expect run_command("red:6 blue:6 -w 12 --rows 9 --uneven 100 --out rough").exit_code == 0
     expect saved("rough/width-12.ppm") == saved("even/width-12.ppm")
-    rough = read_swatch(saved("rough/width-12-uneven.ppm"), 12, 9)
-    expect rough != read_swatch(saved("even/width-12.ppm"), 12, 9)
+    rough = read_swatch(saved("rough/width-12-uneven.ppm"), :plain, 12, 9)
+    expect rough != read_swatch(saved("even/width-12.ppm"), :plain, 12, 9)
   })
 }
 
@@ -196,7 +197,7 @@ fn expect_uneven(
   unevenness: Int,
 ) {
   strand = plain_trial(sample, seed, 0, unevenness, yarn_for(width, turns, rows))
-  expect read_swatch(saved(path), width, rows)
+  expect read_swatch(saved(path), :plain, width, rows)
     == crochet(strand.map(stitch => stitch.dye), width, turns, rows)
 }
 
@@ -219,9 +220,9 @@ test "both swatches are drawn in moss" with scenarios {
   with_tool(() => {
     expect run_command("{sample.typed()} -w 8 --stitch moss --turn 0,1 --rows 9 -o a").exit_code
       == 0
-    expect read_moss_swatch(saved("a/width-8.ppm"), 8, 9)
+    expect read_swatch(saved("a/width-8.ppm"), :moss, 8, 9)
       == crochet(unwind(sample, 90), 8, turns, 9)
-    expect read_moss_swatch(saved("a/width-8-uneven.ppm"), 8, 9) == crochet(uneven, 8, turns, 9)
+    expect read_swatch(saved("a/width-8-uneven.ppm"), :moss, 8, 9) == crochet(uneven, 8, turns, 9)
   })
 }
 
@@ -229,10 +230,11 @@ test "black stitches are shaded with white in both plain swatches" with scenario
   with_tool(() => {
     expect run_command("black:6 white:6 -w 12 -o a").exit_code == 0
 
-    // The last line of pixels ends with the bottom of the first stitch.
+    // A light shadow mixes in 11% of white, and a deep one 24%. Of 255 levels, those are 28 and 61.
+    (bare, light, deep) = (colors.rgb(0, 0, 0), colors.rgb(28, 28, 28), colors.rgb(61, 61, 61))
     ppm = saved("a/{each("width-12.ppm", "width-12-uneven.ppm")}")
-    expect ppm.last_items(30)
-      == [28, 61, 61, 28, 0, 0, 28, 61, 61, 28].flat_map(gray => List.filled(3, u8(gray)))
+    first_stitch = read_tiles(ppm, :plain, 12, 80)[0][0]
+    expect first_stitch.last() == [light, deep, deep, light, bare, bare, light, deep, deep, light]
   })
 }
 
@@ -277,7 +279,8 @@ test "the checkpoints and the planned swatch allow for a turn at each edge" with
       == "A turn uses 0 stitches of it after an odd row, and 1 stitch after an even row."
     expect read_table(sheet).last_items(4).map(line => line[1])
       == ["red 5 of 6", "white 4 of 7", "red 3 of 6", "white 2 of 7"]
-    expect read_swatch(saved("a/width-5.ppm"), 5, 4) == crochet(strand, 5, turns_of("0,1"), 4)
+    expect read_swatch(saved("a/width-5.ppm"), :plain, 5, 4)
+      == crochet(strand, 5, turns_of("0,1"), 4)
   })
 }
 
@@ -367,7 +370,7 @@ test "saving replaces its own files, and leaves others alone" with scenarios {
     expect run_command("red:6 blue:6 -w 8 --rows 5 --out a").stdout.ends_with("the best 1 in a.\n")
     write_file("a/notes.txt", "mine")
     expect run_command("red:6 blue:6 -w 8 --rows 2 --out a").exit_code == 0
-    expect read_swatch(saved("a/width-8.ppm"), 8, 2).size == 2
+    expect read_swatch(saved("a/width-8.ppm"), :plain, 8, 2).size == 2
     expect saved("a/notes.txt") == "mine".bytes
   })
 }

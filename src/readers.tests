@@ -1,5 +1,6 @@
 // Reads the program's tables, lists and pictures back, for the tests to look at.
 import colors { Color }
+import ./scarf { Stitch }
 
 // Splits a printed table into cells, which have at least two spaces between them.
 pub fn read_table(table: Str) -> List<List<Text>> {
@@ -8,41 +9,45 @@ pub fn read_table(table: Str) -> List<List<Text>> {
   })
 }
 
-// Reads a swatch back into a chart, from a fully lit pixel in each stitch of 10 by 10.
-pub fn read_swatch(ppm: [u8], width: Int, rows: Int) -> List<List<Color>> {
-  pixels = ppm.strip_prefix("P6\n{10 * width} {10 * rows}\n255\n") else panic("the wrong header")
-  expect pixels.size == 3 * 100 * width * rows
-  List.filled_by(rows, row => List.filled_by(width, column => {
-    (x, y) = (10 * (width - 1 - column) + 5, 10 * (rows - 1 - row) + 5)
-    at = 3 * (y * 10 * width + x)
-    colors.rgb(pixels[at], pixels[at + 1], pixels[at + 2])
-  }))
+// Lines of pixels from the top down, each from left to right.
+pub type Picture = List<List<Color>>
+
+// Decodes a PPM, which has to be just this many pixels across and down.
+pub fn read_ppm(ppm: [u8], across: Int, down: Int) -> Picture {
+  bytes = ppm.strip_prefix("P6\n{across} {down}\n255\n") else panic("the wrong header")
+  expect bytes.size == 3 * across * down
+  bytes.chunks(3 * across).map(line => {
+    line.chunks(3).map(pixel => colors.rgb(pixel[0], pixel[1], pixel[2]))
+  })
 }
 
-// Cuts a moss swatch into each stitch's 20 by 10 pixels, by row and then by column. The rest of the
-// picture has to be pure white.
-pub fn read_moss_tiles(ppm: [u8], width: Int, rows: Int) -> List<List<List<Color>>> {
-  across = 20 * width + 10
-  bytes = ppm.strip_prefix("P6\n{across} {10 * rows}\n255\n") else panic("the wrong header")
-  expect bytes.size == 3 * across * 10 * rows
-  pixels = bytes.chunks(3).map(pixel => colors.rgb(pixel[0], pixel[1], pixel[2]))
-  var tiles = List.filled(rows, List.filled(width, List<Color>()))
-  for at, pixel in pixels {
-    row = rows - 1 - at / across / 10
-    from_right = across - 1 - at % across - if row % 2 == 0 { 0 } else { 10 }
-    if 0 <= from_right < 20 * width {
-      tiles[row][from_right / 20].push(pixel)
-    } else {
-      expect pixel == colors.rgb(255, 255, 255)
-    }
+// Cuts a swatch into a picture of each stitch, by row and then by column. The spare half stitch
+// beside each row of moss has to be pure white.
+pub fn read_tiles(ppm: [u8], stitch: Stitch, width: Int, rows: Int) -> List<List<Picture>> {
+  (across, spare) = match stitch {
+    :plain => (10, 0)
+    :moss => (20, 10)
   }
 
-  tiles
+  picture = read_ppm(ppm, across * width + spare, 10 * rows)
+  List.filled_by(rows, row => {
+    top = 10 * (rows - 1 - row)
+    lines = picture[top..top + 10]
+    (left, margin) = if row % 2 == 0 { (spare, 0) } else { (0, across * width) }
+    for line in lines {
+      expect line[margin..margin + spare].all(pixel => pixel == colors.rgb(255, 255, 255))
+    }
+
+    List.filled_by(width, column => {
+      start = left + across * (width - 1 - column)
+      lines.map(line => copy line[start..start + across])
+    })
+  })
 }
 
-// Reads a moss swatch back into a chart, from the middle pixel of each stitch.
-pub fn read_moss_swatch(ppm: [u8], width: Int, rows: Int) -> List<List<Color>> {
-  read_moss_tiles(ppm, width, rows).map(row => row.map(tile => tile[5 * 20 + 10]))
+// Reads a swatch back into a chart, from the middle pixel of each stitch, which has no shade.
+pub fn read_swatch(ppm: [u8], stitch: Stitch, width: Int, rows: Int) -> List<List<Color>> {
+  read_tiles(ppm, stitch, width, rows).map(row => row.map(tile => tile[5][tile[5].size / 2]))
 }
 
 // Follows a list as the crocheter would, and returns the line that she reads for each of her rows.
