@@ -1,8 +1,8 @@
 import ./model { plain_repeat, unwind, yarn_for }
 import ./readers { go_round, read_table }
-import ./samples { Dye, Rows, Sample, SmallTurns, Width, yarn_of }
+import ./samples { Dye, Rows, Sample, SmallTurns, Width, for_each_tiny_scarf, with_scarf }
 import ./scarf { Stitch }
-import ./turns { Turn, Turns }
+import ./turns { Turns }
 
 // Returns the table's lines, each as its row number and its readings: on track, tight and loose.
 fn table_of(sheet: Str) -> List<List<Text>> {
@@ -10,13 +10,12 @@ fn table_of(sheet: Str) -> List<List<Text>> {
   read_table(table)
 }
 
-fn sheet_of(colors: Str, width: Count, turn: Turn, rows: Count, one_repeat: Bool = false) -> Text {
-  dyed = yarn_of(colors)
-  checkpoint_sheet(Scarf { yarn: dyed, width, turns: Turns.both(turn) }, rows, one_repeat)
+fn sheet_of(colors: Str, width: Count, turns: Str, rows: Count, one_repeat: Bool = false) -> Text {
+  with_scarf(colors, width, turns, scarf => checkpoint_sheet(scarf, rows, one_repeat))
 }
 
 fn first_tight_and_loose(colors: Str, width: Count) -> (Text, Text) {
-  line = table_of(sheet_of(colors, width, 1, 1))[0]
+  line = table_of(sheet_of(colors, width, "1", 1))[0]
   (line[2], line[3])
 }
 
@@ -31,7 +30,7 @@ test first_tight_and_loose {
 }
 
 test "a color that has two names goes by its first" {
-  expect table_of(sheet_of("red:2 blue:3 #f00:1", 1, 0, 6))[5][1] == "red 1 of 3"
+  expect table_of(sheet_of("red:2 blue:3 #f00:1", 1, "0", 6))[5][1] == "red 1 of 3"
 }
 
 test "a note is only there if the table needs it" {
@@ -40,7 +39,7 @@ test "a note is only there if the table needs it" {
     ("white:5 red:1 blue:1 red:1", false, false),
     ("red:1 blue:1", false, true),
   )
-  sheet = sheet_of(colors, 7, 1, 4)
+  sheet = sheet_of(colors, 7, "1", 4)
   expect sheet.contains(clue_note) == has_clue_note
   expect sheet.contains(alternating_note) == has_alternating_note
 }
@@ -57,12 +56,12 @@ fn warns_of_lost_stitch(sheet: Str) -> Bool {
 }
 
 test "she's told to tighten up if she loses a lone stitch, though the columns say tight" {
-  sheet = sheet_of("navy:6 white:1 navy:6 red:6", 19, 1, 80)
+  sheet = sheet_of("navy:6 white:1 navy:6 red:6", 19, "1", 80)
   expect table_of(sheet)[7][1..3] == ["white 1 of 1", "navy 6 of 6 after red, or navy 7"]
   expect warns_of_lost_stitch(sheet)
 }
 
-fn has_warning(colors: Str) -> Bool { warns_of_lost_stitch(sheet_of(colors, 7, 1, 4)) }
+fn has_warning(colors: Str) -> Bool { warns_of_lost_stitch(sheet_of(colors, 7, "1", 4)) }
 
 test has_warning {
   "red:1 blue:3"                      => true
@@ -166,7 +165,7 @@ test "it does so for every short yarn of lone stitches" {
 }
 
 test "a color that lasts a stitch too long at the end of a row reads as tight" {
-  line = table_of(sheet_of("red:4 white:6 blue:6", 5, 1, 1))[0]
+  line = table_of(sheet_of("red:4 white:6 blue:6", 5, "1", 1))[0]
   made = List.filled(5, Dye.red)
   expect [1, 2, 3].filter(column => is_what_she_sees(line[column], made)) == [2]
 }
@@ -214,27 +213,27 @@ test "a color that lasts a stitch more reads as tight, and a stitch less as loos
   expect_each_error_is_read_rightly(sample)
 }
 
-fn closing_line_of(colors: Str, width: Count, turn: Turn) -> Text {
-  sheet_of(colors, width, turn, 300, one_repeat: true).lines().last_items(1).join("")
+fn closing_line_of(colors: Str, width: Count, turns: Str) -> Text {
+  sheet_of(colors, width, turns, 300, one_repeat: true).lines().last_items(1).join("")
 }
 
 test closing_line_of {
-  "red:6 blue:6", 12, 1      => "Repeat rows 1 to 12 until you have 300 rows."
-  "red:6 blue:6", 5, 1       => "Repeat rows 1 to 2 until you have 300 rows."
-  "red:2 blue:3 red:2", 7, 0 => "Repeat row 1 until you have 300 rows."
+  "red:6 blue:6", 12, "1"      => "Repeat rows 1 to 12 until you have 300 rows."
+  "red:6 blue:6", 5, "1"       => "Repeat rows 1 to 2 until you have 300 rows."
+  "red:2 blue:3 red:2", 7, "0" => "Repeat row 1 until you have 300 rows."
 
   // Every row looks the same, but they end on different colors.
-  "red:2 blue:4 red:2", 4, 0 => "Repeat rows 1 to 2 until you have 300 rows."
+  "red:2 blue:4 red:2", 4, "0" => "Repeat rows 1 to 2 until you have 300 rows."
 
   // Row 1 can't be tight, though row 4 can.
-  "red:1 blue:2", 1, 1       => "Repeat rows 2 to 4 until you have 300 rows."
+  "red:1 blue:2", 1, "1"       => "Repeat rows 2 to 4 until you have 300 rows."
 
   // Row 1 ends on red 3, and the others on red 4.
-  "red:3 blue:1 red:1", 3, 2 => "Repeat row 2 until you have 300 rows."
+  "red:3 blue:1 red:1", 3, "2" => "Repeat row 2 until you have 300 rows."
 }
 
 test "she doesn't go back to rows that count a color which she started partway through" {
-  expect table_of(sheet_of("red:6 blue:6 red:4", 3, 1, 7, one_repeat: true)) == [
+  expect table_of(sheet_of("red:6 blue:6 red:4", 3, "1", 7, one_repeat: true)) == [
     ["1", "red 3 of 6", "red 2 of 6", "red 4 of 6"],
     ["2", "blue 1 of 6", "red 6 of 6, or red 7", "blue 2 of 6"],
     ["3", "blue 5 of 6", "blue 4 of 6", "blue 6 of 6"],
@@ -247,8 +246,8 @@ test "she doesn't go back to rows that count a color which she started partway t
 
 test "a sheet that can't be shortened is left as it is" {
   rows = each(1..=6)
-  expect sheet_of("red:6 blue:6 red:4", 3, 1, rows, one_repeat: true)
-    == sheet_of("red:6 blue:6 red:4", 3, 1, rows)
+  expect sheet_of("red:6 blue:6 red:4", 3, "1", rows, one_repeat: true)
+    == sheet_of("red:6 blue:6 red:4", 3, "1", rows)
 }
 
 // Returns the table's lines without their row numbers, and then any closing line.
@@ -291,20 +290,8 @@ test "going round gives every row its own checkpoint, and takes one repeat where
   expect_same_checkpoints(sample, width, turns, stitch, rows)
 }
 
-// Generated scarves seldom repeat before their yarn does.
-test "that holds for every tiny scarf" {
-  sample = Sample {
-    before: [],
-    red: each(1..=3),
-    white: each(1..=2),
-    after: [(each(:red, :blue), 1)],
-  }
-
-  for width in 1..=4 {
-    for first in 0..=4 {
-      for second in 0..=4 {
-        expect_same_checkpoints(sample, width, Turns { first, second }, :plain, 25)
-      }
-    }
-  }
+test "going round gives every row of every tiny scarf its own checkpoint" {
+  for_each_tiny_scarf((sample, width, turns) => {
+    expect_same_checkpoints(sample, width, turns, :plain, 25)
+  })
 }

@@ -1,22 +1,21 @@
 import ./model { plain_repeat }
-import ./samples { Sample, SmallTurns, Width, yarn_of }
+import ./samples { Sample, SmallTurns, Width, with_scarf }
 import ./scarf { Stitch }
-import ./turns { Turn, Turns }
+import ./turns { Turns }
 import ./yarn { Count }
 
-fn repeat_of(colors: Str, width: Count, turn: Turn) -> Int {
-  dyed = yarn_of(colors)
-  vertical_repeat(Scarf { yarn: dyed, width, turns: Turns.both(turn) })
+fn repeat_of(colors: Str, width: Count, turns: Str) -> Int {
+  with_scarf(colors, width, turns, vertical_repeat)
 }
 
 test repeat_of {
-  "red:6 white:6 blue:6", 16, 1     => 18
-  "red:6 white:6 blue:6", 17, 1     => 2
-  "red:3 blue:2 red:3 blue:2", 6, 0 => 10  // The sequence was entered twice.
-  "red:2 blue:3 red:2", 7, 0        => 1   // Each row reads the same both ways.
-  "red:4 blue:1", 4, 1              => 1   // The blue is always spent on the turn.
-  "red:2 blue:1", 1, 0              => 3   // A row of one stitch has no direction.
-  "red:499991 blue:499992", 1000, 1 => 1_999_966
+  "red:6 white:6 blue:6", 16, "1"     => 18
+  "red:6 white:6 blue:6", 17, "1"     => 2
+  "red:3 blue:2 red:3 blue:2", 6, "0" => 10  // The sequence was entered twice.
+  "red:2 blue:3 red:2", 7, "0"        => 1   // Each row reads the same both ways.
+  "red:4 blue:1", 4, "1"              => 1   // The blue is always spent on the turn.
+  "red:2 blue:1", 1, "0"              => 3   // A row of one stitch has no direction.
+  "red:499991 blue:499992", 1000, "1" => 1_999_966
 }
 
 test "it's the first shift at which a long scarf matches itself" (

@@ -1,6 +1,6 @@
 import ./model { plain_repeat }
 import ./readers { go_round }
-import ./samples { Rows, Sample, SmallTurns, Width, turns_of, yarn_of }
+import ./samples { Rows, Sample, SmallTurns, Width, for_each_tiny_scarf, with_scarf }
 import ./scarf { Stitch }
 import ./turns { Turns }
 
@@ -18,8 +18,7 @@ fn rows_of(
   rows: Count,
   one_repeat: Bool = false,
 ) -> List<Text> {
-  dyed = yarn_of(colors)
-  lines_of(Scarf { yarn: dyed, width, turns: turns_of(turns) }, rows, one_repeat)
+  with_scarf(colors, width, turns, scarf => lines_of(scarf, rows, one_repeat))
 }
 
 test "a color that goes on across the end of the sequence is one entry" {
@@ -107,22 +106,8 @@ test "going round is the same work as the full list, and takes one repeat wherev
   expect_same_work(sample, width, turns, stitch, rows)
 }
 
-// Generated scarves seldom repeat before their yarn does.
-test "that holds for every tiny scarf" {
-  sample = Sample {
-    before: [],
-    red: each(1..=3),
-    white: each(1..=2),
-    after: [(each(:red, :blue), 1)],
-  }
-
-  for width in 1..=4 {
-    for first in 0..=4 {
-      for second in 0..=4 {
-        for rows in [2, 3, 15] {
-          expect_same_work(sample, width, Turns { first, second }, :plain, rows)
-        }
-      }
-    }
-  }
+test "going round is the same work as the full list, for every tiny scarf" {
+  for_each_tiny_scarf((sample, width, turns) => {
+    for rows in [2, 3, 15] { expect_same_work(sample, width, turns, :plain, rows) }
+  })
 }

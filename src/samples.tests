@@ -1,10 +1,20 @@
 // Yarns and scarves for the tests of every module.
 import colors { Color }
 import ./entry
+import ./scarf { Scarf }
 import ./turns { Turns }
-import ./yarn { Run, Yarn }
+import ./yarn { Count, Run, Yarn }
 
 pub fn yarn_of(text: Str) -> Yarn { Yarn(entry.read_runs(text.words().map(word => "{word}"))) }
+
+pub fn turns_of(text: Str) -> Turns { Turns.read(text) else panic("not turns: {text}") }
+
+// The colors and the turns are as they're typed on the command line. The scarf is passed on, since
+// it borrows its yarn and so can't be returned.
+pub fn with_scarf<R: Owned>(colors: Str, width: Count, turns: Str, look: fn(Scarf) -> R) -> R {
+  dyed = yarn_of(colors)
+  look(Scarf { yarn: dyed, width, turns: turns_of(turns) })
+}
 
 // With only three colors, generated yarns often repeat one, or begin and end with the same one.
 pub table Dye | color: Color {
@@ -38,4 +48,18 @@ pub type Width = Int where 1 <= it <= 40
 pub type Rows = Int where 1 <= it <= 150
 pub type SmallTurns = Turns where it.first <= 4 and it.second <= 4
 
-pub fn turns_of(text: Str) -> Turns { Turns.read(text) else panic("not turns: {text}") }
+// Generated scarves seldom repeat before their yarn does, as many of these do.
+pub fn for_each_tiny_scarf(check: fn(Sample, Count, Turns)) {
+  sample = Sample {
+    before: [],
+    red: each(1..=3),
+    white: each(1..=2),
+    after: [(each(:red, :blue), 1)],
+  }
+
+  for width in 1..=4 {
+    for first in 0..=4 {
+      for second in 0..=4 { check(sample, width, Turns { first, second }) }
+    }
+  }
+}
