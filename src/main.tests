@@ -1,34 +1,10 @@
 // These tests run the real main on a simulated machine.
 import server/scenarios { CommandResult, read_file_bytes, run_command, write_file }
-import ./model { PlainYarn, crochet, plain_repeat, plain_tolerance, plain_trial, unwind, yarn_for }
+import ./model { crochet, plain_trial, unwind, yarn_for }
 import ./readers { read_swatch, read_table, read_tiles }
-import ./samples { Sample, SmallTurns, Width, turns_of }
+import ./samples { Sample, SmallTurns, turns_of }
 
-fn with_tool(scene: fn()) { scenarios.run(main, autostart: false, scene) }
-
-fn refusal(message: Str) -> CommandResult {
-  CommandResult { exit_code: 2, stderr: "argyle: {message}\n" }
-}
-
-const sample_report: [u8] = embed "../test/golden/report.txt"
-
-test "it ranks the widths" with scenarios {
-  with_tool(() => {
-    result = run_command("navy:12 wheat:6 firebrick:12 --widths 26-32")
-    expect (result.exit_code, result.stdout.bytes, result.stderr) == (0, sample_report, "")
-  })
-}
-
-const two_turns_report: [u8] = embed "../test/golden/two_turns.txt"
-
-test "it ranks them with a turn for each edge" with scenarios {
-  with_tool(() => {
-    result = run_command("navy:12 wheat:6 firebrick:12 -w 26-31 --turn 2,1")
-    expect (result.exit_code, result.stdout.bytes, result.stderr) == (0, two_turns_report, "")
-    expect run_command("navy:12 wheat:6 firebrick:12 -w 26-32 --turn 1,1").stdout.bytes
-      == sample_report
-  })
-}
+pub fn with_tool(scene: fn()) { scenarios.run(main, autostart: false, scene) }
 
 const written_moss_report: [u8] = embed "../test/golden/written_moss.txt"
 
@@ -58,104 +34,16 @@ test "it writes out the rows whatever the pattern, before saying what it saved" 
 }
 
 // Runs the command, and returns the cells that it prints for each width.
-fn printed_findings(command: Str) -> List<List<Text>> { findings_in(run_command(command).stdout) }
+pub fn printed_findings(command: Str) -> List<List<Text>> {
+  findings_in(run_command(command).stdout)
+}
 
-fn findings_in(printed: Str) -> List<List<Text>> {
+pub fn findings_in(printed: Str) -> List<List<Text>> {
   (_, some(rest)) = printed.cut_text("intact\n") else panic("no table")
   read_table(rest.cut_text("\n\n").0)
 }
 
-test "the printed repeat is that of the scarf, with the turns and stitch that were asked for" (
-  sample: Sample,
-  width: Width,
-  turns: SmallTurns,
-  stitch: Stitch,
-) with scenarios {
-  with_tool(() => {
-    cells = printed_findings("{sample.typed()} -w {width} --turn {turns} --stitch {stitch.name}")[0]
-    expect (cells[0], cells[3]) == ("{width}", "{plain_repeat(sample, width, turns, stitch)}")
-  })
-}
-
-test "each turn gives its own repeat" with scenarios {
-  with_tool(() => {
-    repeats = [0, 1, 2, 3].map(turn => {
-      printed_findings("red:6 white:5 blue:7 -w 15 --turn {turn}")[0][3]
-    })
-
-    expect repeats == ["6", "18", "18", "2"]
-  })
-}
-
-test "rows that are all alike repeat after one in plain, and two in moss" with scenarios {
-  (stitch, repeat) = each(("plain", "1"), ("moss", "2"))
-  with_tool(() => {
-    expect printed_findings("red:1 blue:1 red:3 -w 6 --turn 1,2 --stitch {stitch}")
-      == [["6", "stripes, upright", "0", repeat, "1%", "52.3%"]]
-  })
-}
-
-test "every width is measured with the trials of --seed" with scenarios {
-  sample = Sample { before: [], red: 6, white: 5, after: [(:blue, 3)] }
-  (option, seed) = each(("", 1), ("--seed 7", 7))
-  with_tool(() => {
-    findings = printed_findings("{sample.typed()} -w 11-13 --turn 2 {option}")
-    expect findings.map(cells => cells[0]).sorted() == ["11", "12", "13"]
-    for cells in findings {
-      width = cells[0].to_int() else panic("not a width")
-      (survives, intact_rows) = plain_tolerance(sample, width, Turns.both(2), seed)
-      expect cells[4..] == ["{survives}%", "{(F64(intact_rows) / 650.0).to_fixed(1)}%"]
-    }
-  })
-}
-
-test "each pattern is named, with diamonds first, then stripes and then speckle" with scenarios {
-  model = PlainYarn(Sample { before: [], red: 6, white: 6, after: [(:blue, 6)] })
-  with_tool(() => {
-    var kinds = List<Text>(), names = Set<Text>()
-    for cells in printed_findings("red:6 white:6 blue:6 -w 5-19") {
-      width = cells[0].to_int() else panic("not a width")
-      shift = model.shift(width, Turns.both(1))
-      name = match model.pattern(width, shift) {
-        :diamonds => "diamonds"
-        :zigzag => "stripes, zigzag"
-        :upright => "stripes, upright"
-        :across => "stripes, across"
-        :speckle => "speckle"
-      }
-
-      expect (cells[1], cells[2].to_int()) == (name, shift)
-      kinds.push(name.cut(',').0)
-      names.add(name)
-    }
-
-    expect names.size == 5
-    expect kinds.chunks_by(kind => kind).map(group => "{group.size} {group[0]}")
-      == ["2 diamonds", "6 stripes", "7 speckle"]
-
-    // Stripes across survive anything, so they're the best of the stripes.
-    expect names.keys()[1] == "stripes, across"
-  })
-}
-
-test "it says so if there are no diamonds" with scenarios {
-  with_tool(() => {
-    // These are stripes across, a zigzag, upright stripes and speckle.
-    expect run_command("red:6 white:6 blue:6 -w {each(5, 7, 8, 12)}").stdout
-      .ends_with("None of these widths makes diamonds.\n")
-    expect run_command("red:6 blue:6 -w 8").stdout
-      .ends_with("None of these widths makes diamonds.\n")
-  })
-}
-
-test "README.md's zigzag keeps that name, though its swatch shows diamonds" with scenarios {
-  with_tool(() => {
-    expect printed_findings("teal:5 gold:10 teal:9 gold:12 -w 15 --turn 2")
-      == [["15", "stripes, zigzag", "-2", "36", "30%", "91.5%"]]
-  })
-}
-
-fn saved(path: Str) -> List<u8> { read_file_bytes(path) else panic("{path} wasn't saved") }
+pub fn saved(path: Str) -> List<u8> { read_file_bytes(path) else panic("{path} wasn't saved") }
 
 test "it saves swatches of the best widths" with scenarios {
   strand = unwind(Sample { before: [], red: 6, white: 5, after: [(:blue, 7)] }, 200)
@@ -437,57 +325,5 @@ test "it fails if it can't save" with scenarios {
     write_file("taken", "")
     result = run_command("red:6 blue:6 -w 8 --out taken")
     expect result.exit_code == 1 and result.stderr.starts_with("argyle: \"taken\": ")
-  })
-}
-
-test "a bad option is explained" with scenarios {
-  with_tool(() => {
-    expect run_command("red:6 blue:6") == refusal("--widths is needed (see --help)")
-    expect run_command("red:3 blue:3 -w 5 -o a --turn {each("-1", "0,1,2", "1,", "0,1000001")}")
-      == refusal("--turn must be 0 to 1000000, or two such whole numbers, as in 0,1 (see --help)")
-    expect run_command("red:3 blue:3 -w 5 -o a --stitch granny")
-      == refusal("--stitch has to be one of plain, moss (see --help)")
-    expect read_file_bytes("a/width-5.ppm") is none
-  })
-}
-
-test "a mistake in the yarn is explained" with scenarios {
-  with_tool(() => {
-    expect run_command("-w 9 red:6 blue")
-      == refusal("blue: write a color and its stitches, as in red:6")
-    expect run_command("-w 9 red:6") == refusal("the yarn needs at least two different colors")
-  })
-}
-
-test "a name of her own can't share its code with another name" with scenarios {
-  with_tool(() => {
-    expect run_command("-w 12 --written sky=blue:6 white:6 denim=blue:6 white:6")
-      == refusal("sky and denim have the same code. Use one name, or different codes")
-    expect run_command("-w 10 denim=#00F:3 white:2 blue:3 gold:2")
-      == refusal("denim and blue have the same code. Use one name, or different codes")
-  })
-}
-
-test "one name twice, two CSS names, or a name and its bare code are one color" with scenarios {
-  with_tool(() => {
-    colors = "sky=blue:6 gray:6 Sky=#00f:6 grey:6 #0000ff:6 gray:6"
-    expect run_command("-w 12 --written --rows 3 {colors}").stdout.lines().last_items(3) == [
-      "Row 1: 6 sky, 6 gray; turn with 1 sky",
-      "Row 2: 5 sky, 6 gray, 1 sky; turn with 1 sky",
-      "Row 3: 4 sky, 6 gray, 2 sky",
-    ]
-  })
-}
-
-test "long colors that stack or creep sideways aren't stripes across" with scenarios {
-  with_tool(() => {
-    // One side of this scarf is red and the other blue, until the first error.
-    halves = printed_findings("red:5 blue:10 red:5 -w 9")[0]
-    expect halves[1] == "stripes, upright" and halves[4] != "100%"
-    expect printed_findings("red:30 blue:31 -w 30")[0][1] == "stripes, zigzag"
-
-    // These rows are each one color, but that too only lasts until the first error.
-    bars = printed_findings("red:10 blue:10 -w 9")[0]
-    expect bars[1] == "stripes, across" and bars[4] != "100%"
   })
 }
