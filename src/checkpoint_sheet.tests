@@ -74,7 +74,7 @@ test has_warning {
   "red:1 blue:1"                      => true
 }
 
-test "a sheet has the warning just when a color lasts one stitch" (
+test "a sheet warns of a lost stitch just when a color lasts one stitch" (
   sample: Sample,
   width: Width,
   turns: SmallTurns,
@@ -145,7 +145,7 @@ test "the sheet tells her whether she's on track, tight or loose" (
 }
 
 // Generated yarns seldom have several lone stitches in a row.
-test "it does so for every short yarn of lone stitches" {
+test "the sheet tells on track, tight and loose apart for every short yarn of lone stitches" {
   ends: List<List<Dye>> = [[]]
     + Dye.all.map(dye => [dye])
     + Dye.all.flat_map(first => Dye.all.map(second => [first, second]))

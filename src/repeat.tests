@@ -18,7 +18,7 @@ test repeat_of {
   "red:499991 blue:499992", 1000, "1" => 1_999_966
 }
 
-test "it's the first shift at which a long scarf matches itself" (
+test "the repeat is the first shift at which a long scarf matches itself" (
   sample: Sample,
   width: Width,
   turns: SmallTurns,
@@ -30,7 +30,7 @@ test "it's the first shift at which a long scarf matches itself" (
 }
 
 // Generated scarves seldom have an odd repeat, which is where moss differs.
-test "it's exact for every small scarf, in either stitch and with any two turns" {
+test "the repeat is exact for every small scarf, in either stitch and with any two turns" {
   sample = Sample { before: [], red: each(1..=3), white: each(1..=3), after: [] }
   dyed = sample.yarn()
   for width in 1..=7 {

@@ -67,7 +67,7 @@ test "with no errors, the trial scarf is the planned one" (
     == crochet(unwind(sample, yarn_for(width, turns, 12)), width, turns, 12)
 }
 
-test "with errors, it follows its trial yarn stitch for stitch, turns included" (
+test "with errors, the trial scarf follows its trial yarn stitch for stitch, turns included" (
   sample: Sample,
   width: Width,
   turns: SmallTurns,

@@ -10,7 +10,7 @@ test "a yarn needs two colors, however they're spelled" {
   expect yarn_of(each("", "red:3", "red:3 #f00:4")) fails Problem.one_color
 }
 
-test "the longest sequence" {
+test "a sequence can have a million stitches, and no more" {
   expect yarn_of("red:999999 blue:1").sequence.size == 1_000_000
   expect yarn_of("red:999999 blue:2") fails Problem.too_long
 }

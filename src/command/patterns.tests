@@ -47,7 +47,7 @@ test "long colors that stack or creep sideways aren't stripes across" with scena
   })
 }
 
-test "it says so if there are no diamonds" with scenarios {
+test "the verdict says so if there are no diamonds" with scenarios {
   with_tool(() => {
     // These are stripes across, a zigzag, upright stripes and speckle.
     expect run_command("red:6 white:6 blue:6 -w {each(5, 7, 8, 12)}").stdout

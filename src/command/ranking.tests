@@ -8,7 +8,7 @@ import ../turns { Turns }
 
 const sample_report: [u8] = embed "../../test/golden/report.txt"
 
-test "it ranks the widths" with scenarios {
+test "the command ranks the widths" with scenarios {
   with_tool(() => {
     result = run_command("navy:12 wheat:6 firebrick:12 --widths 26-32")
     expect (result.exit_code, result.stdout.bytes, result.stderr) == (0, sample_report, "")
@@ -17,7 +17,7 @@ test "it ranks the widths" with scenarios {
 
 const two_turns_report: [u8] = embed "../../test/golden/two_turns.txt"
 
-test "it ranks them with a turn for each edge" with scenarios {
+test "the command ranks the widths with a turn for each edge" with scenarios {
   with_tool(() => {
     result = run_command("navy:12 wheat:6 firebrick:12 -w 26-31 --turn 2,1")
     expect (result.exit_code, result.stdout.bytes, result.stderr) == (0, two_turns_report, "")

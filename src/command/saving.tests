@@ -71,7 +71,7 @@ test "after any saves, each saved width's rows are new, absent or reported as ol
   })
 }
 
-test "it fails if it can't save" with scenarios {
+test "the command fails if it can't make the folder" with scenarios {
   with_tool(() => {
     write_file("taken", "")
     result = run_command("red:6 blue:6 -w 8 --out taken")

@@ -7,7 +7,7 @@ import ../samples { Sample, turns_of }
 
 const sample_checkpoints: [u8] = embed "../../test/golden/checkpoints.txt"
 
-test "it saves checkpoints" with scenarios {
+test "--out saves checkpoints" with scenarios {
   with_tool(() => {
     expect run_command("navy:8 cream=#f5ecd7:4 red:8 cream:4 -w 22 --rows 14 --out a").exit_code
       == 0
@@ -53,7 +53,7 @@ test "the report and the checkpoints say that it's moss, after the turn" with sc
 
 const written_moss_report: [u8] = embed "../../test/golden/written_moss.txt"
 
-test "it finds diamonds for short colors in moss, and writes out the best width's rows"
+test "short colors make diamonds in moss, and --written lists the best width's rows"
     with scenarios {
   with_tool(() => {
     colors = "navy:3 wheat:2 firebrick:4 gold:2 teal:3"
@@ -62,7 +62,8 @@ test "it finds diamonds for short colors in moss, and writes out the best width'
   })
 }
 
-test "it writes out the rows whatever the pattern, before saying what it saved" with scenarios {
+test "--written lists the rows whatever the pattern, before the line on what was saved"
+    with scenarios {
   with_tool(() => {
     command = "red:6 blue:5 -w 5 --turn 1,0 --written --rows 3 -o a"
     expect printed_findings(command) == [["5", "stripes, across", "0", "2", "3%", "69.1%"]]

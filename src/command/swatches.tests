@@ -7,7 +7,7 @@ import ../readers { read_swatch, read_tiles }
 import ../samples { Sample, turns_of }
 import ../turns { Turns }
 
-test "it saves swatches of the best widths" with scenarios {
+test "--out saves swatches of the best widths" with scenarios {
   strand = unwind(Sample { before: [], red: 6, white: 5, after: [(:blue, 7)] }, 200)
   with_tool(() => {
     result = run_command("red:6 white:5 blue:7 -w 13-19 --turn 2 --rows 9 --best 2 --out a/b")
@@ -64,7 +64,8 @@ test "each uneven swatch is made from the one trial yarn of --seed and --uneven"
   })
 }
 
-test "by default, it has 80 rows and errors in a fifth of the colors" with scenarios {
+test "by default, the uneven swatch has 80 rows and errors in a fifth of the colors"
+    with scenarios {
   sample = Sample { before: [], red: 1, white: 2, after: [] }
   with_tool(() => {
     expect run_command("{sample.typed()} -w 9 -o a").exit_code == 0
