@@ -22,6 +22,10 @@ test "a mistake in the yarn is explained" with scenarios {
     expect run_command("-w 9 red:6 blue")
       == refusal("blue: write a color and its stitches, as in red:6")
     expect run_command("-w 9 red:6") == refusal("the yarn needs at least two different colors")
+    expect run_command("gray:3 grey:3 -w 5")
+      == refusal("the yarn needs at least two different colors")
+    expect run_command("navy:4 white:2 Navy=#123:4 -w 9")
+      == refusal("Navy=#123:4: that name already stands for another color")
   })
 }
 
