@@ -3,12 +3,11 @@ import colors { Color }
 import unicode
 import ./bands { Band, repeating_bands }
 import ./checkpoints { Checkpoint, Clue, Reading, checkpoint }
-import ./listing { Listing }
-import ./repeat { vertical_repeat }
+import ./listing { Extent }
 import ./report { describe_yarn }
-import ./row_repeat { yarn_repeat }
 import ./scarf { Scarf }
-import ./yarn { Count, Yarn }
+import ./shortening { listing_for_checkpoints }
+import ./yarn { Yarn }
 
 const instructions = """
   Start row 1 on the first stitch of the colors above. Before each turn, count how many stitches
@@ -34,12 +33,12 @@ const lone_stitch_note = """
   stitch too much yarn, whatever the columns say: tighten up.
   """
 
-pub fn checkpoint_sheet(scarf: Scarf, rows: Count, one_repeat: Bool = false) -> Text {
+pub fn checkpoint_sheet(scarf: Scarf, extent: Extent) -> Text {
   bands = repeating_bands(scarf.yarn)
   labels = Labels(scarf.yarn, bands)
   var readings = List<List<Text>>()
   var has_far_clue = false, is_alternating = false
-  for row in 0..rows {
+  for row in 0..extent.rows {
     found = checkpoint(scarf, row)
     if found.loose.clue is some(clue) and clue.stitches_back > 1 { has_far_clue = true }
     if found.tight == found.loose { is_alternating = true }
@@ -50,7 +49,7 @@ pub fn checkpoint_sheet(scarf: Scarf, rows: Count, one_repeat: Bool = false) -> 
     ])
   }
 
-  listing = if one_repeat { shorten_checkpoints(scarf, readings) } else { Listing.whole(rows) }
+  listing = listing_for_checkpoints(scarf, extent, readings)
   readings.truncate(listing.listed)
   var lines: List<List<Text>> = [["row", "on track", "a stitch tight", "a stitch loose"]]
   for row, cells in take readings { lines.push(["{row + 1}"] + cells) }
@@ -62,21 +61,6 @@ pub fn checkpoint_sheet(scarf: Scarf, rows: Count, one_repeat: Bool = false) -> 
   if is_alternating { advice += "\n{alternating_note}\n" }
   if bands.any(band => band.length() == 1) { advice += "\n{lone_stitch_note}\n" }
   "{heading}\n{advice}\n{unicode.format_table(lines, [:right])}{listing.closing_line() else ""}"
-}
-
-// The first few rows may be left out of the round. They can end in the yarn's first band, which
-// follows no color and may be shorter than it is later.
-fn shorten_checkpoints(scarf: Scarf, readings: [List<Text>]) -> Listing {
-  // Going round gives each row its own checkpoint, and takes one repeat wherever that will do.
-  spec reported = vertical_repeat(scarf)
-  claim result.gives(readings)
-  claim if (every row in reported..readings.size { readings[row] == readings[row - reported] }) {
-    result.back_to == 0 and result.listed == min(reported, readings.size)
-  }
-
-  repeat = vertical_repeat(scarf)
-  usual = Listing.of_lines(readings, repeat)
-  if usual.back_to == 0 { usual } else { Listing.of_lines(readings, yarn_repeat(scarf, repeat)) }
 }
 
 // Each color's name and number of bands, by its code.

@@ -3,6 +3,7 @@ import ./readers { go_round, read_table }
 import ./samples { Dye, Rows, Sample, SmallTurns, Width, for_each_tiny_scarf, with_scarf }
 import ./scarf { Stitch }
 import ./turns { Turns }
+import ./yarn { Count }
 
 // Returns the table's lines, each as its row number and its readings: on track, tight and loose.
 fn table_of(sheet: Str) -> List<List<Text>> {
@@ -11,7 +12,7 @@ fn table_of(sheet: Str) -> List<List<Text>> {
 }
 
 fn sheet_of(colors: Str, width: Count, turns: Str, rows: Count, one_repeat: Bool = false) -> Text {
-  with_scarf(colors, width, turns, scarf => checkpoint_sheet(scarf, rows, one_repeat))
+  with_scarf(colors, width, turns, scarf => checkpoint_sheet(scarf, Extent { rows, one_repeat }))
 }
 
 fn first_tight_and_loose(colors: Str, width: Count) -> (Text, Text) {
@@ -83,7 +84,7 @@ test "a sheet warns of a lost stitch just when a color lasts one stitch" (
   one_repeat: Bool,
 ) {
   dyed = sample.yarn()
-  sheet = checkpoint_sheet(Scarf { yarn: dyed, width, turns, stitch }, rows, one_repeat)
+  sheet = checkpoint_sheet(Scarf { yarn: dyed, width, turns, stitch }, Extent { rows, one_repeat })
   strand = unwind(sample, 3 * sample.size())
   lengths = strand.chunks_by(dye => dye).map(band => band.size)
 
@@ -116,8 +117,7 @@ fn is_what_she_sees(cell: Str, made: [Dye]) -> Bool {
 }
 
 fn expect_only_the_right_column_fits(sample: Sample, width: Count, turns: Turns) {
-  dyed = sample.yarn()
-  sheet = checkpoint_sheet(Scarf { yarn: dyed, width, turns }, 10)
+  sheet = sheet_of(sample.typed(), width, "{turns}", 10)
   strand = unwind(sample, yarn_for(width, turns, 10) + 40)
   is_alternating = strand[2..] == strand[..strand.size - 2]
   table = table_of(sheet)
@@ -173,8 +173,8 @@ test "a color that lasts a stitch too long at the end of a row reads as tight" {
 // Makes each of the first bands in turn a stitch long or short, as the trials do, and reads the
 // sheet wherever a row could end after that.
 fn expect_each_error_is_read_rightly(sample: Sample) {
-  (dyed, rows) = (sample.yarn(), 2 * sample.size() + 4)
-  sheet = checkpoint_sheet(Scarf { yarn: dyed, width: 1, turns: Turns.both(0) }, rows)
+  rows = 2 * sample.size() + 4
+  sheet = sheet_of(sample.typed(), 1, "0", rows)
   table = table_of(sheet)
   even = unwind(sample, 2 * rows)
   is_alternating = even[2..] == even[..even.size - 2]
@@ -264,8 +264,8 @@ fn expect_same_checkpoints(
 ) {
   dyed = sample.yarn()
   scarf = Scarf { yarn: dyed, width, turns, stitch }
-  full = unnumbered(checkpoint_sheet(scarf, rows))
-  short = unnumbered(checkpoint_sheet(scarf, rows, one_repeat: true))
+  full = unnumbered(checkpoint_sheet(scarf, Extent { rows, one_repeat: false }))
+  short = unnumbered(checkpoint_sheet(scarf, Extent { rows, one_repeat: true }))
   expect go_round(short) == full
 
   // The yarn's start is out of sight within a sequence, and it comes round within two rows a

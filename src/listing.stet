@@ -1,6 +1,9 @@
 // How much of a scarf a sheet lists, and which rows the crocheter goes round to make the rest.
 import ./yarn { Count }
 
+// What she asks of a sheet: the scarf's rows, and whether to stop listing them after one repeat.
+pub data Extent { rows: Count, one_repeat: Bool }
+
 // After the first `listed` of the scarf's rows, she goes back to row `back_to`, counting from 0.
 pub data Listing { rows: Count, listed: Count, back_to: Int = 0 }
   where 0 <= back_to < listed <= rows
@@ -29,7 +32,7 @@ pub fn Listing.of_lines(lines: [List<Text>], round: Int) -> Listing {
 
   listing = Listing { rows: lines.size, listed, back_to: max(listed - round, 0) }
   prove every row in 0..lines.size { lines[listing.read_for(row)] == lines[row] } by {
-    matches_first_round(listing, lines, row)
+    going_round_reads_same_line(listing, lines, row)
   }
 
   listing
@@ -47,7 +50,7 @@ pub fn Listing.closing_line(self) -> Text? {
   "Repeat {repeated} until you have {@rows} rows.\n"
 }
 
-proof fn matches_first_round(listing: Listing, lines: [List<Text>], row: Int) {
+proof fn going_round_reads_same_line(listing: Listing, lines: [List<Text>], row: Int) {
   spec round = listing.listed - listing.back_to
 
   require listing.rows == lines.size, 0 <= row < lines.size
@@ -57,5 +60,5 @@ proof fn matches_first_round(listing: Listing, lines: [List<Text>], row: Int) {
 
   decreases row
 
-  if row >= listing.listed { matches_first_round(listing, lines, row - round) }
+  if row >= listing.listed { going_round_reads_same_line(listing, lines, row - round) }
 }

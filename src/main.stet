@@ -4,6 +4,7 @@ import io
 import system
 import ./checkpoint_sheet { checkpoint_sheet }
 import ./entry
+import ./listing { Extent }
 import ./report { describe_yarn, report }
 import ./row_sheet { write_rows }
 import ./scarf { Scarf, Stitch }
@@ -43,6 +44,8 @@ fn Options.scarf(self, dyed: Yarn, width: Count) -> Scarf {
   Scarf { yarn: dyed, width, turns: @turns, stitch: @stitch }
 }
 
+fn Options.extent(self) -> Extent { Extent { rows: @rows, one_repeat: @one_repeat } }
+
 fn run(options: Options) {
   // What's printed and saved is worked out for the scarf and the trials that she asked for.
   claim before Trials.new(_, seed) { seed == options.seed }
@@ -69,9 +72,9 @@ fn run(options: Options) {
       }
   }
 
-  claim before print_rows(scarf, rows, one_repeat) {
-    (scarf.turns, scarf.stitch, rows) == (options.turns, options.stitch, options.rows)
-      and one_repeat == options.one_repeat
+  claim before print_rows(scarf, extent) {
+    (scarf.turns, scarf.stitch) == (options.turns, options.stitch)
+      and (extent.rows, extent.one_repeat) == (options.rows, options.one_repeat)
       and any survey(surveyed, _, _, _, _) returned found {
         surveyed == scarf.yarn and found.first()?.width == scarf.width
       }
@@ -95,32 +98,24 @@ fn run(options: Options) {
   text = report(dyed, options.turns, options.stitch, findings)
   if options.written {
     io.write_stdout("{text}\n")
-    print_rows(options.scarf(dyed, findings[0].width), options.rows, options.one_repeat)
+    print_rows(options.scarf(dyed, findings[0].width), options.extent())
     io.write_stdout(saved_lines)
   } else {
     io.write_stdout(text + saved_lines)
   }
 }
 
-fn print_rows(scarf: Scarf, rows: Count, one_repeat: Bool) {
-  claim before write_rows(listed, count, is_short, _) {
-    listed == scarf and count == rows and is_short == one_repeat
-  }
+fn print_rows(scarf: Scarf, extent: Extent) {
+  claim before write_rows(listed, asked, _) { listed == scarf and asked == extent }
 
-  write_rows(scarf, rows, one_repeat, line => io.write_stdout(line))
+  write_rows(scarf, extent, line => io.write_stdout(line))
 }
 
 fn save_width(folder: Path, scarf: Scarf, trials: Trials, options: Options) {
   claim before Scarf.chart(drawn, rows) { drawn == scarf and rows == options.rows }
   claim before write_ppm(_, stitch, _) { stitch == scarf.stitch }
-  claim before checkpoint_sheet(counted, rows, one_repeat) {
-    counted == scarf and rows == options.rows and one_repeat == options.one_repeat
-  }
-
-  claim before write_rows(listed, rows, one_repeat, _) {
-    listed == scarf and rows == options.rows and one_repeat == options.one_repeat
-  }
-
+  claim before checkpoint_sheet(counted, extent) { counted == scarf and extent == options.extent() }
+  claim before write_rows(listed, extent, _) { listed == scarf and extent == options.extent() }
   claim before uneven_chart(drawn, rows, used, unevenness) {
     drawn == scarf and rows == options.rows and used == trials and unevenness == options.uneven
   }
@@ -131,14 +126,11 @@ fn save_width(folder: Path, scarf: Scarf, trials: Trials, options: Options) {
     uneven_chart(scarf, options.rows, trials, options.uneven),
     scarf.stitch,
   )
-  io.save(
-    "{folder}/width-{scarf.width}-checkpoints.txt",
-    checkpoint_sheet(scarf, options.rows, options.one_repeat),
-  )
+  io.save("{folder}/width-{scarf.width}-checkpoints.txt", checkpoint_sheet(scarf, options.extent()))
   if options.written {
     io.save_with("{folder}/{rows_file_name(scarf.width)}", add => {
       add("{describe_yarn(scarf.yarn, scarf.turns, scarf.stitch)}\n")
-      write_rows(scarf, options.rows, options.one_repeat, add)
+      write_rows(scarf, options.extent(), add)
     })
   }
 }

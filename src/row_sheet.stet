@@ -1,24 +1,23 @@
 // The rows in words, for the crocheter to work from.
-import ./listing { Listing }
-import ./row_repeat { shorten_rows }
+import ./listing { Extent }
 import ./scarf { Scarf }
+import ./shortening { listing_for_rows }
 import ./written_rows { Stretch, written_row }
-import ./yarn { Count }
 
 // This passes on a line at a time, since all of them together may not fit in memory.
-pub fn write_rows<E>(scarf: Scarf, rows: Count, one_repeat: Bool, add: fn([u8]) fails E) {
+pub fn write_rows<E>(scarf: Scarf, extent: Extent, add: fn([u8]) fails E) {
   // Each of this scarf's rows is taken once, in order, up to where a shortened list stops.
   claim before written_row(worked, row) { worked == scarf and row == written_row.calls.size }
   claim if succeeds {
-    written_row.calls.size == if one_repeat { shorten_rows(scarf, rows).listed } else { rows }
+    written_row.calls.size == listing_for_rows(scarf, extent).listed
   }
 
-  listing = if one_repeat { shorten_rows(scarf, rows) } else { Listing.whole(rows) }
+  listing = listing_for_rows(scarf, extent)
   names = scarf.yarn.color_names()
   add("Rows for a width of {scarf.width}\n")
   for row in 0..listing.listed {
     written = written_row(scarf, row)
-    ending = if row == rows - 1 { "" } else { "; {describe_turn(written.turn, names)}" }
+    ending = if row == extent.rows - 1 { "" } else { "; {describe_turn(written.turn, names)}" }
     add("Row {row + 1}: {describe(written.worked, names)}{ending}\n")
   }
 

@@ -3,11 +3,12 @@ import ./readers { go_round }
 import ./samples { Rows, Sample, SmallTurns, Width, for_each_tiny_scarf, with_scarf }
 import ./scarf { Stitch }
 import ./turns { Turns }
+import ./yarn { Count }
 
 // Returns the lines below the heading.
 fn lines_of(scarf: Scarf, rows: Count, one_repeat: Bool) -> List<Text> {
   var sheet = List<u8>()
-  write_rows(scarf, rows, one_repeat, line => sheet.extend(line))
+  write_rows(scarf, Extent { rows, one_repeat }, line => sheet.extend(line))
   sheet.utf8_lossy().lines()[1..].map(line => "{line}")
 }
 

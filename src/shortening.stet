@@ -1,20 +1,32 @@
-// How many written rows it takes before the crocheter can go round them again.
+// Chooses how much of a scarf each sheet lists, which is all of it unless she asks for one repeat.
 //
 // The vertical repeat is usually enough, but it only counts what shows. Rows that look alike may be
-// worked in opposite directions, or be followed by different turns.
+// worked in opposite directions, or be followed by different turns. So each list is checked, and
+// goes on until the yarn comes round if one repeat won't do.
+//
+// Written rows are compared by their yarn. They say all that's in it and nothing else, and their
+// text may not fit in memory. Checkpoints are compared by their text, which is short. It leaves out
+// most of a row's yarn and may look back before the row, so that yarn can't settle whether two
+// checkpoints read alike.
 import ./bands { period }
-import ./listing { Listing }
+import ./listing { Extent, Listing }
 import ./repeat { vertical_repeat }
 import ./scarf { Scarf, used_before }
 import ./yarn { Count, max_count, whole_repeats_apart }
 
-pub fn shorten_rows(scarf: Scarf, rows: Count) -> Listing {
+pub fn listing_for_rows(scarf: Scarf, extent: Extent) -> Listing {
   // Going round uses the yarn just as the full list does, and takes one repeat wherever that will
   // do.
   spec reported = vertical_repeat(scarf)
-  claim result.rows == rows and result.back_to == 0
-  claim goes_round(scarf, result.listed, rows)
-  claim if goes_round(scarf, reported, rows) { result.listed == min(reported, rows) }
+  claim result.rows == extent.rows and result.back_to == 0
+  claim goes_round(scarf, result.listed, extent.rows)
+  claim if not extent.one_repeat { result.listed == extent.rows }
+  claim if extent.one_repeat and goes_round(scarf, reported, extent.rows) {
+    result.listed == min(reported, extent.rows)
+  }
+
+  rows = extent.rows
+  if not extent.one_repeat { return Listing.whole(rows) }
 
   repeat = vertical_repeat(scarf)
   if rows <= repeat { return Listing.whole(rows) }
@@ -24,9 +36,30 @@ pub fn shorten_rows(scarf: Scarf, rows: Count) -> Listing {
   Listing { rows, listed: if is_enough { repeat } else { min(round, rows) } }
 }
 
+// The first few rows may be left out of the round. They can end in the yarn's first band, which
+// follows no color and may be shorter than it is later.
+pub fn listing_for_checkpoints(scarf: Scarf, extent: Extent, readings: [List<Text>]) -> Listing {
+  require readings.size == extent.rows
+
+  // Going round gives each row its own checkpoint, and takes one repeat wherever that will do.
+  spec reported = vertical_repeat(scarf)
+  claim result.gives(readings)
+  claim if not extent.one_repeat { result.listed == extent.rows }
+  claim if extent.one_repeat
+      and (every row in reported..readings.size { readings[row] == readings[row - reported] }) {
+    result.back_to == 0 and result.listed == min(reported, readings.size)
+  }
+
+  if not extent.one_repeat { return Listing.whole(extent.rows) }
+
+  repeat = vertical_repeat(scarf)
+  usual = Listing.of_lines(readings, repeat)
+  if usual.back_to == 0 { usual } else { Listing.of_lines(readings, yarn_repeat(scarf, repeat)) }
+}
+
 // Returns the rows in the fewest repeats that bring the yarn and the turns back to where they
 // began.
-pub fn yarn_repeat(scarf: Scarf, repeat: Int) -> Int {
+fn yarn_repeat(scarf: Scarf, repeat: Int) -> Int {
   require repeat >= 1
   claim result >= repeat
   claim every row in 0..max_count { uses_same_yarn(scarf, row, row % result, true) }
@@ -38,7 +71,7 @@ pub fn yarn_repeat(scarf: Scarf, repeat: Int) -> Int {
   }
 
   prove every row in 0..max_count { uses_same_yarn(scarf, row, row % rows, true) } by {
-    matches_first_round(scarf, stitches, rows, row)
+    going_round_uses_same_yarn(scarf, stitches, rows, row)
   }
 
   rows
@@ -88,7 +121,7 @@ spec fn uses_same_yarn(scarf: Scarf, row: Int, other: Int, has_turn: Bool) -> Bo
     }
 }
 
-proof fn matches_first_round(scarf: Scarf, stitches: Int, round: Int, row: Int) {
+proof fn going_round_uses_same_yarn(scarf: Scarf, stitches: Int, round: Int, row: Int) {
   require scarf.yarn.repeats_every(stitches), round >= 1, row >= 0
   require used_before(scarf, round) % stitches == 0
   require round % 2 == 0 or scarf.turns.first == scarf.turns.second
@@ -97,7 +130,7 @@ proof fn matches_first_round(scarf: Scarf, stitches: Int, round: Int, row: Int) 
 
   if row >= round {
     // A round earlier, the yarn was a whole number of its repeats further back.
-    matches_first_round(scarf, stitches, round, row - round)
+    going_round_uses_same_yarn(scarf, stitches, round, row - round)
     (earlier, gap) = (used_before(scarf, row - round), used_before(scarf, round))
     prove (row - round) % round == row % round
     prove used_before(scarf, row) == earlier + gap
