@@ -1,16 +1,13 @@
 import cli
-import colors { Color }
 import io
 import system
-import ./checkpoint_sheet { checkpoint_sheet }
 import ./entry
 import ./listing { Extent }
-import ./report { describe_yarn, report }
+import ./report { report }
 import ./row_sheet { write_rows }
+import ./saving { Contents, save }
 import ./scarf { Scarf, Stitch }
-import ./survey { Finding, survey }
-import ./swatch { write_ppm }
-import ./tension { uneven_chart }
+import ./survey { survey }
 import ./trials { Percent, Trials }
 import ./turns { Turns }
 import ./widths { Widths }
@@ -46,6 +43,10 @@ fn Options.scarf(self, dyed: Yarn, width: Count) -> Scarf {
 
 fn Options.extent(self) -> Extent { Extent { rows: @rows, one_repeat: @one_repeat } }
 
+fn Options.contents(self) -> Contents {
+  Contents { extent: @extent(), unevenness: @uneven, has_written_rows: @written }
+}
+
 fn run(options: Options) {
   // What's printed and saved is worked out for the scarf and the trials that she asked for.
   claim before Trials.new(_, seed) { seed == options.seed }
@@ -61,14 +62,16 @@ fn run(options: Options) {
       }
   }
 
-  claim before save_width(_, scarf, used, passed) {
-    (scarf.turns, scarf.stitch) == (options.turns, options.stitch)
-      and used == Trials(scarf.yarn, options.seed)
-      and (passed.rows, passed.uneven) == (options.rows, options.uneven)
-      and passed.one_repeat == options.one_repeat
+  claim before save(_, scarves, used, contents) {
+    (contents.extent.rows, contents.extent.one_repeat) == (options.rows, options.one_repeat)
+      and contents.unevenness == options.uneven
+      and scarves.size <= options.best
       and any survey(surveyed, _, _, _, _) returned found {
-        surveyed == scarf.yarn
-          and any place, finding in found { place < options.best and finding.width == scarf.width }
+        used == Trials(surveyed, options.seed) and every place, scarf in scarves {
+          (scarf.turns, scarf.stitch) == (options.turns, options.stitch)
+            and scarf.yarn == surveyed
+            and found.get(place)?.width == scarf.width
+        }
       }
   }
 
@@ -83,75 +86,29 @@ fn run(options: Options) {
   dyed = Yarn(entry.read_runs(options.colors))
   trials = Trials(dyed, options.seed)
   findings = survey(dyed, options.widths, options.turns, options.stitch, trials)
-  var saved_lines = ""
-  if options.out?.path() is some(folder) {
-    best = findings.first_items(options.best)
-    io.make_folders(folder)
-    for finding in best {
-      save_width(folder, options.scarf(dyed, finding.width), trials, options)
-    }
-
-    saved_lines = "Saved the best {best.size} in {folder}.\n"
-    if not options.written { saved_lines += old_rows_warnings(folder, best) }
-  }
-
-  text = report(dyed, options.turns, options.stitch, findings)
-  if options.written {
-    io.write_stdout("{text}\n")
-    print_rows(options.scarf(dyed, findings[0].width), options.extent())
-    io.write_stdout(saved_lines)
+  saved_lines = if options.out?.path() is some(folder) {
+    best = findings.first_items(options.best).map(finding => options.scarf(dyed, finding.width))
+    save(folder, best, trials, options.contents())
   } else {
-    io.write_stdout(text + saved_lines)
+    ""
   }
+
+  // Without rows, all of the text goes in one write. A reader such as `head` could otherwise leave
+  // before the second, and make it fail.
+  var unprinted = report(dyed, options.turns, options.stitch, findings)
+  if options.written {
+    io.write_stdout("{unprinted}\n")
+    unprinted.clear()
+    print_rows(options.scarf(dyed, findings[0].width), options.extent())
+  }
+
+  io.write_stdout(unprinted + saved_lines)
 }
 
 fn print_rows(scarf: Scarf, extent: Extent) {
   claim before write_rows(listed, asked, _) { listed == scarf and asked == extent }
 
   write_rows(scarf, extent, line => io.write_stdout(line))
-}
-
-fn save_width(folder: Path, scarf: Scarf, trials: Trials, options: Options) {
-  claim before Scarf.chart(drawn, rows) { drawn == scarf and rows == options.rows }
-  claim before write_ppm(_, stitch, _) { stitch == scarf.stitch }
-  claim before checkpoint_sheet(counted, extent) { counted == scarf and extent == options.extent() }
-  claim before write_rows(listed, extent, _) { listed == scarf and extent == options.extent() }
-  claim before uneven_chart(drawn, rows, used, unevenness) {
-    drawn == scarf and rows == options.rows and used == trials and unevenness == options.uneven
-  }
-
-  save_swatch("{folder}/width-{scarf.width}.ppm", scarf.chart(options.rows), scarf.stitch)
-  save_swatch(
-    "{folder}/width-{scarf.width}-uneven.ppm",
-    uneven_chart(scarf, options.rows, trials, options.uneven),
-    scarf.stitch,
-  )
-  io.save("{folder}/width-{scarf.width}-checkpoints.txt", checkpoint_sheet(scarf, options.extent()))
-  if options.written {
-    io.save_with("{folder}/{rows_file_name(scarf.width)}", add => {
-      add("{describe_yarn(scarf.yarn, scarf.turns, scarf.stitch)}\n")
-      write_rows(scarf, options.extent(), add)
-    })
-  }
-}
-
-fn rows_file_name(width: Count) -> Text { "width-{width}-rows.txt" }
-
-// Returns a line for each of these widths that has written rows in the folder.
-fn old_rows_warnings(folder: Path, saved: [Finding]) -> Text {
-  var lines = ""
-  for finding in saved {
-    name = rows_file_name(finding.width)
-    if io.exists("{folder}/{name}") {
-      lines += "{name} is from an earlier save, and may not match. Add --written to replace it.\n"
-    }
-  }
-
-  lines
-}
-
-fn save_swatch(path: Path, chart: [List<Color>], stitch: Stitch) {
-  io.save_with(path, add => write_ppm(chart, stitch, add))
 }
 
 fn report_error(exit_code: u8, message: Str) -> u8 {
