@@ -3,7 +3,17 @@ import colors { Color }
 import unicode
 import ./yarn { Count, Run, max_count }
 
-pub data Invalid { word: Text, problem: Problem }
+pub type Mistake =
+  | bad_word(word: Text, problem: Problem)
+  | shared_code(own_name: Text, other_name: Text)
+
+pub fn Mistake.message(self) -> Text {
+  match self {
+    :bad_word(word, problem) => "{word}: {problem.message}"
+    :shared_code(own_name, other_name) =>
+      "{own_name} and {other_name} have the same code. Use one name, or different codes"
+  }
+}
 
 pub table Problem | message: Str {
   no_count        | "write a color and its stitches, as in red:6"
@@ -14,12 +24,9 @@ pub table Problem | message: Str {
   name_taken      | "that name already stands for another color"
 }
 
-// A name that she gave with `=`, and a different name that has the same code.
-pub data SharedCode { own_name: Text, other_name: Text }
-
-pub fn SharedCode.message(self) -> Text {
-  "{@own_name} and {@other_name} have the same code. Use one name, or different codes"
-}
+// A word that has been read, and whether she gave its color a name of her own, with `=`.
+type Entry { run: Run, is_own_name: Bool }
+  claim if @is_own_name { is_name(@run.name) }
 
 pub fn read_runs(words: [Text]) -> List<Run> {
   // The rest of the program tells colors apart by their codes. So a name that she gave with `=`
@@ -34,31 +41,29 @@ pub fn read_runs(words: [Text]) -> List<Run> {
     }
   }
 
-  var runs = List<Run>(), named = Map<Text, Color>()
-  var own_names = Map<u32, Text>()  // The first name that she gave to each code.
-  for done, word in words {
-    // Each code that she has named so far is in `own_names`.
-    invariant runs.size == done and every index, own in runs {
-      if words[index].has('=') { is_name(own.name) and own_names.has(own.color.rgba) }
-    }
-
-    run = read_run(word, named) catch problem { fail Invalid { word, problem } }
-    named[unicode.name_key(run.name)] = run.color
-    if word.has('=') { _ = own_names.get_or_insert(run.color.rgba, run.name) }
-    runs.push(run)
-  }
-
-  for run in runs {
-    own_name = own_names.get(run.color.rgba) else continue
-    if is_name(run.name) and unicode.name_key(run.name) != unicode.name_key(own_name) {
-      fail SharedCode { own_name, other_name: run.name }
-    }
-  }
-
-  runs
+  entries = read_entries(words)
+  refuse_shared_codes(entries)
+  entries.map(entry => entry.run)
 }
 
-fn read_run(word: Str, named: Map<Text, Color>) -> Run {
+fn read_entries(words: [Text]) -> List<Entry> {
+  claim if succeeds {
+    result.size == words.size and every index, entry in result {
+      if words[index].has('=') { entry.is_own_name }
+    }
+  }
+
+  var entries = List<Entry>(), named = Map<Text, Color>()
+  for word in words {
+    entry = read_entry(word, named) catch problem { fail Mistake.bad_word(word, problem) }
+    named[unicode.name_key(entry.run.name)] = entry.run.color
+    entries.push(entry)
+  }
+
+  entries
+}
+
+fn read_entry(word: Str, named: Map<Text, Color>) -> Entry {
   (dye, some(digits)) = word.cut_last(':') else fail Problem.no_count
   number = digits.to_int() else fail Problem.bad_count
   stitches = Count.of(number) else fail Problem.bad_count
@@ -74,7 +79,38 @@ fn read_run(word: Str, named: Map<Text, Color>) -> Run {
   }
 
   if known is some(other) and other != color { fail Problem.name_taken }
-  Run { name, color, stitches }
+  Entry { run: Run { name, color, stitches }, is_own_name: definition is not none }
+}
+
+fn refuse_shared_codes(entries: [Entry]) {
+  claim if succeeds {
+    every own in entries {
+      every other in entries {
+        if own.is_own_name and is_name(other.run.name) and other.run.color == own.run.color {
+          unicode.name_key(other.run.name) == unicode.name_key(own.run.name)
+        }
+      }
+    }
+  }
+
+  var own_names = Map<u32, Text>()  // The first name that she gave to each code.
+  for done, entry in entries {
+    invariant every own in entries[..done] {
+      if own.is_own_name { own_names.has(own.run.color.rgba) }
+    }
+
+    if entry.is_own_name {
+      _ = own_names.get_or_insert(entry.run.color.rgba, entry.run.name)
+    }
+  }
+
+  for entry in entries {
+    own_name = own_names.get(entry.run.color.rgba) else continue
+    name = entry.run.name
+    if is_name(name) and unicode.name_key(name) != unicode.name_key(own_name) {
+      fail Mistake.shared_code(own_name, name)
+    }
+  }
 }
 
 fn is_name(name: Str) -> Bool {

@@ -9,7 +9,7 @@ test "a color is a CSS name, a code, or a name that was defined earlier" {
 }
 
 fn problem_after_red(word: Str) -> Problem? {
-  _ = read_runs(["red:3", word]) catch Invalid(invalid) { return invalid.problem }
+  _ = read_runs(["red:3", word]) catch :bad_word(_, problem) { return problem }
   none
 }
 
@@ -57,7 +57,7 @@ table Spelling     | word: Str          | called: Str? | is_own: Bool | code: St
 }
 
 fn is_refused(words: [Text]) -> Bool {
-  _ = read_runs(words) catch SharedCode(_) { return true }
+  _ = read_runs(words) catch :shared_code(_, _) { return true }
   false
 }
 

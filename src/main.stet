@@ -119,8 +119,7 @@ fn main() -> u8 {
   options = cli.read<Options>("argyle") catch e { return cli.report(e) }
   run(options) catch failure {
     return match failure {
-      entry.Invalid(invalid) => report_error(2, "{invalid.word}: {invalid.problem.message}")
-      entry.SharedCode(shared) => report_error(2, shared.message())
+      entry.Mistake(mistake) => report_error(2, mistake.message())
       yarn.Problem(problem) => report_error(2, problem.message)
       io.Error(error) => report_error(1, "{error}")
     }
