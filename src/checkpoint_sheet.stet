@@ -1,8 +1,8 @@
 // The page of checkpoints that the crocheter keeps beside her work.
-import colors { Color }
 import unicode
 import ./bands { Band, repeating_bands }
 import ./checkpoints { Checkpoint, Clue, Reading, checkpoint }
+import ./color_names { ColorNames }
 import ./listing { Extent }
 import ./report { describe_yarn }
 import ./scarf { Scarf }
@@ -63,24 +63,22 @@ pub fn checkpoint_sheet(scarf: Scarf, extent: Extent) -> Text {
   "{heading}\n{advice}\n{unicode.format_table(lines, [:right])}{listing.closing_line() else ""}"
 }
 
-// Each color's name and number of bands, by its code.
-type Labels { names: Map<u32, Text>, band_counts: Map<u32, Int> }
+// Each color's name, and its number of bands by its code.
+type Labels { names: ColorNames, band_counts: Map<u32, Int> }
 
 fn Labels.new(yarn: Yarn, bands: [Band]) -> Labels {
   var band_counts = Map<u32, Int>()
   for band in bands { band_counts.increment(band.color.rgba) }
-  Labels { names: yarn.color_names(), band_counts }
+  Labels { names: ColorNames(yarn), band_counts }
 }
-
-fn Labels.name(self, color: Color) -> Text { @names[color.rgba] }
 
 // A color that comes up more than once in the sequence is told apart by the one before it.
 fn Labels.describe(self, reading: Reading) -> Text {
-  count = "{@name(reading.color)} {reading.number} of {reading.band_length}"
+  count = "{@names.name(reading.color)} {reading.number} of {reading.band_length}"
   if reading.clue is some(clue) {
     "{count} {@describe_clue(clue)}"
   } else if @band_counts[reading.color.rgba] > 1 and reading.follows is some(previous) {
-    "{count} after {@name(previous)}"
+    "{count} after {@names.name(previous)}"
   } else {
     count
   }
@@ -90,10 +88,10 @@ fn Labels.describe(self, reading: Reading) -> Text {
 fn Labels.describe_tight(self, found: Checkpoint) -> Text {
   tight = found.tight else return "-"
   if found.on_track.number > 1 { return @describe(tight) }
-  "{@describe(tight)}, or {@name(tight.color)} {tight.number + 1}"
+  "{@describe(tight)}, or {@names.name(tight.color)} {tight.number + 1}"
 }
 
 fn Labels.describe_clue(self, clue: Clue) -> Text {
-  name = clue.color.map(color => @name(color)) else "no stitch"
+  name = clue.color.map(color => @names.name(color)) else "no stitch"
   if clue.stitches_back == 1 { "after {name}" } else { "with {name} {clue.stitches_back} back" }
 }

@@ -1,4 +1,5 @@
 // The rows in words, for the crocheter to work from.
+import ./color_names { ColorNames }
 import ./listing { Extent }
 import ./scarf { Scarf }
 import ./shortening { listing_for_rows }
@@ -13,7 +14,7 @@ pub fn write_rows<E>(scarf: Scarf, extent: Extent, add: fn([u8]) fails E) {
   }
 
   listing = listing_for_rows(scarf, extent)
-  names = scarf.yarn.color_names()
+  names = ColorNames(scarf.yarn)
   add("Rows for a width of {scarf.width}\n")
   for row in 0..listing.listed {
     written = written_row(scarf, row)
@@ -24,10 +25,10 @@ pub fn write_rows<E>(scarf: Scarf, extent: Extent, add: fn([u8]) fails E) {
   if listing.closing_line() is some(line) { add(line) }
 }
 
-fn describe_turn(turn: [Stretch], names: Map<u32, Text>) -> Text {
+fn describe_turn(turn: [Stretch], names: ColorNames) -> Text {
   if turn.is_empty() { "turn" } else { "turn with {describe(turn, names)}" }
 }
 
-fn describe(stretches: [Stretch], names: Map<u32, Text>) -> Text {
-  stretches.map(stretch => "{stretch.stitches} {names[stretch.color.rgba]}").join(", ")
+fn describe(stretches: [Stretch], names: ColorNames) -> Text {
+  stretches.map(stretch => "{stretch.stitches} {names.name(stretch.color)}").join(", ")
 }

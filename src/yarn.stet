@@ -65,13 +65,6 @@ pub fn Yarn.color_at(self, position: Int) -> Color {
   @sequence[position % @sequence.size]
 }
 
-// Returns the first name that each color was given, by its code.
-pub fn Yarn.color_names(self) -> Map<u32, Text> {
-  var names = Map<u32, Text>()
-  for run in @runs { _ = names.get_or_insert(run.color.rgba, run.name) }
-  names
-}
-
 // Returns where the run that has this stitch in it starts and ends. Neighboring runs of one color
 // count as one, within the sequence.
 pub fn Yarn.run_around(self, position: Int) -> (Int, Int) {
