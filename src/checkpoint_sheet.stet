@@ -3,11 +3,11 @@ import unicode
 import ./bands { Band, repeating_bands }
 import ./checkpoints { Checkpoint, Clue, Reading, checkpoint }
 import ./color_names { ColorNames }
-import ./listing { Extent }
+import ./listing { Extent, Listing }
 import ./report { describe_yarn }
 import ./scarf { Scarf }
 import ./shortening { listing_for_checkpoints }
-import ./yarn { Yarn }
+import ./yarn { Count, Yarn }
 
 const instructions = """
   Start row 1 on the first stitch of the colors above. Before each turn, count how many stitches
@@ -35,31 +35,47 @@ const lone_stitch_note = """
 
 pub fn checkpoint_sheet(scarf: Scarf, extent: Extent) -> Text {
   bands = repeating_bands(scarf.yarn)
-  labels = Labels(scarf.yarn, bands)
-  var readings = List<List<Text>>()
-  var has_far_clue = false, is_alternating = false
-  for row in 0..extent.rows {
+  columns = read_checkpoints(scarf, extent.rows, Labels(scarf.yarn, bands))
+  notes = choose_notes(columns, bands)
+  listing = listing_for_checkpoints(scarf, extent, columns.readings)
+  lay_out(scarf, notes, take columns.readings, listing)
+}
+
+// Each row's readings in words, and what there is to explain in any of them.
+data Columns { readings: List<List<Text>>, has_far_clue: Bool, is_alternating: Bool }
+
+fn read_checkpoints(scarf: Scarf, rows: Count, labels: Labels) -> Columns {
+  var columns = Columns { readings: [], has_far_clue: false, is_alternating: false }
+  for row in 0..rows {
     found = checkpoint(scarf, row)
-    if found.loose.clue is some(clue) and clue.stitches_back > 1 { has_far_clue = true }
-    if found.tight == found.loose { is_alternating = true }
-    readings.push([
+    if found.has_far_clue() { columns.has_far_clue = true }
+    if found.shows_alternating_colors() { columns.is_alternating = true }
+    columns.readings.push([
       labels.describe(found.on_track),
       labels.describe_tight(found),
       labels.describe(found.loose),
     ])
   }
 
-  listing = listing_for_checkpoints(scarf, extent, readings)
+  columns
+}
+
+fn choose_notes(columns: Columns, bands: [Band]) -> List<Text> {
+  var notes = List<Text>()
+  if columns.has_far_clue { notes.push(clue_note) }
+  if columns.is_alternating { notes.push(alternating_note) }
+  if bands.any(band => band.length() == 1) { notes.push(lone_stitch_note) }
+  notes
+}
+
+fn lay_out(scarf: Scarf, notes: [Text], take readings: List<List<Text>>, listing: Listing) -> Text {
   readings.truncate(listing.listed)
   var lines: List<List<Text>> = [["row", "on track", "a stitch tight", "a stitch loose"]]
   for row, cells in take readings { lines.push(["{row + 1}"] + cells) }
 
   opening = describe_yarn(scarf.yarn, scarf.turns, scarf.stitch)
   heading = "Checkpoints for a width of {scarf.width}\n{opening}"
-  var advice = "{instructions}\n"
-  if has_far_clue { advice += "\n{clue_note}\n" }
-  if is_alternating { advice += "\n{alternating_note}\n" }
-  if bands.any(band => band.length() == 1) { advice += "\n{lone_stitch_note}\n" }
+  advice = "{instructions}\n" + notes.map(note => "\n{note}\n").join("")
   "{heading}\n{advice}\n{unicode.format_table(lines, [:right])}{listing.closing_line() else ""}"
 }
 

@@ -22,6 +22,16 @@ pub data Checkpoint {
   loose: Reading,   // She has used one stitch more.
 }
 
+// Whether she has to look further back than the stitch before her last. Tight and loose always look
+// back equally far.
+pub fn Checkpoint.has_far_clue(self) -> Bool {
+  @loose.clue is some(clue) and clue.stitches_back > 1
+}
+
+// Tight and loose are two stitches apart, and get a clue if any earlier stitch tells them apart. So
+// they only read the same if the yarn repeats every two stitches, and its two colors swap at each.
+pub fn Checkpoint.shows_alternating_colors(self) -> Bool { @tight == @loose }
+
 pub fn checkpoint(scarf: Scarf, row: Int) -> Checkpoint {
   require row >= 0
 
@@ -53,6 +63,8 @@ pub fn checkpoint(scarf: Scarf, row: Int) -> Checkpoint {
   claim if result.tight is some(tight) and not alternates(scarf.yarn) {
     not fits(tight, scarf.yarn, planned + 1) and not fits(result.loose, scarf.yarn, planned - 1)
   }
+
+  claim if result.shows_alternating_colors() { alternates(scarf.yarn) }
 
   position = scarf.position(row, scarf.last_column(row))
   on_track = reading(scarf.yarn, position)
