@@ -57,7 +57,6 @@
   are equally common, and the first band has none.
 - A row stays in pattern if the errors since the row two below leave it the same pattern, moving in
   the same direction. A width survives a level if 90% of rows do, there and at every lower level.
-- The best width is the most forgiving, so flat diamonds can rank above taller ones.
 
 ### Checkpoints and written rows
 
@@ -73,16 +72,16 @@
   or none of them fits. None may fit if a clue looks back past a lone stitch that came out as two,
   either. If two colors swap at every stitch, as in `red:1 blue:1`, the sheet shows that you're off,
   and says that either correction works.
-- `--written` prints `--rows` rows for the table's first width, whatever its pattern, between the
-  verdict and any "Saved" line. Within a row or a turn, neighboring stitches of one color are one
-  entry. A turn that uses no yarn is just `turn`, and the scarf's last row has none.
+- `--written` prints its rows whatever the pattern, between the verdict and any "Saved" line. Within
+  a row or a turn, neighboring stitches of one color are one entry. A turn that uses no yarn is just
+  `turn`, and the scarf's last row has none.
 - Going round a shortened list as its closing line says always gives the full list word for word.
-  The list stops after its width's repeat in the table, if that's right for all of `--rows`. It
-  isn't if a checkpoint would so much as lack the color before it, or if a turn would take another
-  color, as in `red:4 blue:1 red:4 gold:1 -w 4`. The list then goes round the fewest whole repeats
-  that bring the yarn and the turns back to where they began. Written rows always go back to row 1,
-  and checkpoints to the earliest row that will do, so a width's two lists may differ in length. A
-  list that would leave out no rows has no closing line.
+  The list stops after its width's repeat in the table, if that's right for all of `--rows`.
+  Otherwise it goes round the fewest whole repeats that bring the yarn and the turns back to where
+  they began. It does so even if a checkpoint would only lack the color before it, or if just the
+  turns differ, as in `red:4 blue:1 red:4 gold:1 -w 4`. Written rows always go back to row 1, and
+  checkpoints to the earliest row that will do, so a width's two lists may differ in length. A list
+  that would leave out no rows has no closing line.
 
 ### Swatches and saving
 

@@ -1,10 +1,17 @@
 # Argyle From Dyed Yarn
 
-Finds the row widths at which a repeating multicolored yarn falls into diamonds, and shows how much
-uneven tension each pattern can survive.
+Some yarn is dyed in a sequence of colors that repeats. If you crochet it back and forth in rows of
+just the right width, the colors fall into argyle diamonds by themselves. This program finds those
+widths, and shows how much uneven tension each one can survive. It also draws the scarf, and gives
+you checkpoints to keep it in pattern as you work.
 
-Build it with `stet build`. Then give it the colors of one repeat of your yarn, with how many
-stitches each lasts, and the widths to try:
+## Your first scarf
+
+Crochet through one repeat of your yarn's colors, and count how many stitches each color lasts. Say
+that you get 12 navy, 6 wheat and 12 firebrick, and that you'd like a scarf 26 to 32 stitches wide.
+
+Run `stet build` in this folder, which makes the program tmp/main. Then give it your colors in
+order, the widths to try, and a folder to save in:
 
     $ tmp/main navy:12 wheat:6 firebrick:12 --widths 26-32 --out scarf
     Yarn: 12 navy, 6 wheat, 12 firebrick (30 stitches)
@@ -18,52 +25,69 @@ stitches each lasts, and the widths to try:
        29  stripes, upright      0       2        1%   52.6%
        26  speckle              -6      10         -       -
        32  speckle              +6      10         -       -
-    ...
 
-At a width of 28, the colors move 2 stitches sideways every two rows, and the scarf repeats after 30
-rows. One color in five can come out a stitch long or short, and nine rows in ten still stay in
-pattern. A smaller shift makes taller diamonds, so look at the swatches before you choose.
+    shift     stitches that the colors move sideways every two rows
+    repeat    rows until the scarf repeats exactly
+    survives  share of colors that can come out a stitch off, with 9 rows in 10 still in pattern
+    intact    share of rows that stayed in pattern, over all the trials
 
-With `--out`, it saves three files for each of the best three widths:
+    The most forgiving diamonds are at a width of 27 stitches.
+    Saved the best 3 in scarf.
+
+The table has a line for each width, with the best first. Here four widths make diamonds, and 27 is
+the most forgiving of them.
+
+### The patterns
+
+| Pattern | What you'll see |
+|-|-|
+| diamonds | The colors run in diagonals both ways, and cross. This is argyle. |
+| stripes, zigzag | The colors slant from edge to edge and back, without crossing. |
+| stripes, upright | The colors stack in columns that run the length of the scarf. |
+| stripes, across | The colors last long enough to fill rows, and lie across the scarf. |
+| speckle | The colors move too far from row to row to join up. |
+
+### The columns
+
+- **Width** is the number of stitches in a row.
+- **Shift** is how many stitches the colors move sideways every two rows, and its sign says which
+  way. At a width of 28 they move 2. A smaller shift makes taller diamonds.
+- **Repeat** is how many rows it takes for the scarf to look exactly the same again.
+- **Survives** is how uneven your tension can be. The program works trial scarves in which some
+  colors come out a stitch long or short. At 20%, one color in five can do so, and nine rows in ten
+  still stay in pattern.
+- **Intact** is the share of rows that stayed in pattern over all of the trials, from nearly even
+  to very uneven. It decides between widths that survive as much as each other.
+
+Speckle has no pattern to lose, so it isn't tried, and its last two columns have dashes.
+
+### The files
+
+With `--out`, the program saves three files for each of the best three widths. A swatch is a picture
+of the scarf, in the PPM format.
 
 | File | What it shows |
 |-|-|
-| `width-28.ppm` | The scarf at an even tension, with row 1 at the bottom, worked right to left |
-| `width-28-uneven.ppm` | The same with trial errors in 20% of the colors |
-| `width-28-checkpoints.txt` | Where each row should end, and where it ends if you're tight or loose |
+| `width-28.ppm` | This swatch has an even tension. Row 1 is at the bottom, worked right to left. |
+| `width-28-uneven.ppm` | This one has trial errors in 20% of the colors. |
+| `width-28-checkpoints.txt` | This sheet says where each row should end. |
 
-The checkpoints only allow for one stitch of drift. Losing a color that lasts one stitch can read as
-tight, so the sheet for such a yarn tells you to tighten up then, whatever its columns say.
+Look at the swatches before you choose a width, since flat diamonds can rank above taller ones. Then
+keep that width's checkpoints beside you. Before each turn, count the stitches that you've had from
+the color on your hook. The sheet says what that count is if you're on track, a stitch tight or a
+stitch loose, so you know whether to loosen or tighten up.
 
-Enter just one repeat. Two that differ by a stitch count as one long one, and some of its diamonds
-are then missed. A color is a CSS name or a code, or you can name your own. Put quotes around a bare
-code, as in `'#f5ecd7:4'`, or your shell may drop the rest of the line.
+## Your own yarn and turns
 
-Colors with the same code are one color, as `gray` and `grey` are, or a name and its bare code. So a
-name that you give with `=` can't have the same code as a different name, yours or CSS's. `sky=blue`
-is refused beside `denim=blue` or `blue`: use one name, or different codes.
+A color is a CSS name, such as `navy`, or a code. You can also name your own, as in
+`cream=#f5ecd7:4`. Put quotes around a bare code, as in `'#f5ecd7:4'`, or your shell may drop the
+rest of the line.
 
-`--turn` is how many stitches' worth of yarn your turning chain uses, and a wrong value changes
-every answer, so measure it. This saves 120 rows of just one width, and `--help` lists the other
-options:
+`--turn` is how many stitches' worth of yarn your turning chain uses at each edge, and is 1 unless
+you say otherwise. A wrong value changes every answer, so measure it. This command saves 120 rows of
+just one width, and `--help` lists the other options:
 
     tmp/main navy:8 cream=#f5ecd7:4 red:8 cream:4 --turn 2 --widths 21 --rows 120 --out scarf
-
-## A zigzag may show diamonds
-
-A pattern's name is a guess. When colors come round twice in one repeat, a width that's called a
-zigzag may show diamonds:
-
-    $ tmp/main teal:5 gold:10 teal:9 gold:12 -w 15 --turn 2 -o scarf
-    ...
-    width  pattern          shift  repeat  survives  intact
-       15  stripes, zigzag     -2      36       30%   91.5%
-    ...
-    None of these widths makes diamonds.
-    Saved the best 1 in scarf.
-
-Its swatch has a column of them. The "survives" is the zigzag's, and not the diamonds'. So with a
-yarn like this, look at the swatch.
 
 ## Moss stitch and written rows
 
@@ -77,7 +101,8 @@ that can't happen with the same turn at both edges. `--turn 0,1` spends nothing 
 and one stitch after rows 2, 4, 6…, which suits a turning chain of about half a stitch. Any two
 whole numbers up to 1,000,000 will do, in either stitch.
 
-`--written` lists `--rows` rows of the table's first width, in the order that you work them:
+`--written` lists `--rows` rows of the table's first width, in the order that you work them. Here
+and below, `...` stands for output that's left out.
 
     $ tmp/main navy:3 wheat:2 firebrick:4 gold:2 teal:3 --widths 12-15 \
         --stitch moss --turn 0,1 --written --rows 3
@@ -115,7 +140,45 @@ Go by each list's closing line, since some scarves need more rows than the table
   With `red:6 blue:6 red:4 --widths 3`, the first red lasts 6 stitches and the later ones 10, so
   the checkpoints close with `Repeat rows 3 to 6`.
 
+## Exceptions to watch for
+
+### Enter just one repeat
+
+If you enter two repeats that differ by a stitch, the program takes them for one long repeat, and
+misses some diamonds. It judges `red:12 blue:12 red:12 blue:13` on all 49 stitches, so widths 25 and
+37 aren't called diamonds, though they show some.
+
+### A zigzag may show diamonds
+
+A pattern's name is a guess. When colors come round twice in one repeat, a width that's called a
+zigzag may show diamonds:
+
+    $ tmp/main teal:5 gold:10 teal:9 gold:12 -w 15 --turn 2 -o scarf
+    ...
+    width  pattern          shift  repeat  survives  intact
+       15  stripes, zigzag     -2      36       30%   91.5%
+    ...
+    None of these widths makes diamonds.
+    Saved the best 1 in scarf.
+
+Its swatch has a column of them. The "survives" is the zigzag's, and not the diamonds'. So with a
+yarn like this, look at the swatch.
+
+### Checkpoints allow for one stitch
+
+The checkpoints only allow for one stitch of drift. Losing a color that lasts one stitch can read as
+tight, so the sheet for such a yarn tells you to tighten up then, whatever its columns say.
+
+### One code is one color
+
+Colors with the same code are one color, as `gray` and `grey` are, or a name and its bare code. So a
+name that you give with `=` can't have the same code as a different name, yours or CSS's. `sky=blue`
+is refused beside `denim=blue` or `blue`: use one name, or different codes.
+
 ## What's proved
+
+A proof covers every yarn and scarf, where a test only covers the cases that it tries. The points
+below are proved, apart from the parts that are said to be only tested.
 
 - **The colors.** The planned scarf takes its colors from the yarn stitch for stitch, and each turn
   uses exactly its share. The uneven scarf does the same with its trial yarn. Reading the colors
@@ -166,14 +229,18 @@ don't say that it always finishes, or that a very large swatch fits in memory.
 
 ## What's only tested
 
-- The limits between the patterns. They were set by eye, and each is tested on it and just past it.
-- How often the trial errors come, and working out "survives" and "intact" from the trial yarns.
-- That moss changes nothing in the table but the repeat.
-- That the checkpoint sheet follows `--rows` and `--one-repeat`, and warns of a color of one stitch.
-- That old written rows are reported, and left as they are.
-- That a stitch of any color can be counted in a swatch.
-- The pictures, the saving of files and all of the text, including that the proved answers land in
-  the right rows and columns.
+- The limits between the patterns were set by eye. Each is tested on it and just past it.
+- Tests check how often the trial errors come, and how "survives" and "intact" are worked out from
+  the trial yarns.
+- They check that moss changes nothing in the table but the repeat.
+- They check that the checkpoint sheet follows `--rows` and `--one-repeat`, and that it warns of a
+  color of one stitch.
+- They check that old written rows are reported, and left as they are.
+- They check that a stitch of any color can be counted in a swatch.
+- The pictures, the saving of files and all of the text are only tested. That includes whether the
+  proved answers land in the right rows and columns.
 
 Most of these tests compare the program with a plain model that works one stitch at a time, in
-src/helpers.tests and src/model.tests.
+src/model.tests. The tests of the whole command are in src/command. `stet prove --thorough` checks
+the proofs, and `stet test --thorough --scripts` runs the tests. NOTES.md has the finer rules and
+the limits on size.

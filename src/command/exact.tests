@@ -8,6 +8,18 @@ const zigzag: Str = embed "../../test/golden/zigzag.txt"
 const turns_differ: Str = embed "../../test/golden/turns_differ.txt"
 const one_row: Str = embed "../../test/golden/one_row.txt"
 const best_two: Str = embed "../../test/golden/best_two.txt"
+const readme: Str = embed "../../README.md"
+
+test "README.md's first example prints just what's shown" with scenarios {
+  (_, some(rest)) = readme.cut_text("\n    $ tmp/main ") else panic("README.md has no example")
+  lines = rest.lines()
+  end = lines[1..].find_where(line => not line.is_empty() and not line.starts_with("    "))
+    else panic("the example doesn't end")
+  stdout = lines[1..end].map(line => "{line.trim_prefix("    ")}\n").join("")
+  with_tool(() => {
+    expect run_command(lines[0]) == CommandResult { exit_code: 0, stdout }
+  })
+}
 
 test "the tables and the shortened rows are printed word for word" with scenarios {
   (command, stdout) = each(
