@@ -30,5 +30,11 @@ fn describe_turn(turn: [Stretch], names: ColorNames) -> Text {
 }
 
 fn describe(stretches: [Stretch], names: ColorNames) -> Text {
-  stretches.map(stretch => "{stretch.stitches} {names.name(stretch.color)}").join(", ")
+  var text = ""
+  for stretch in stretches {
+    if not text.is_empty() { text.add(", ") }
+    text.add("{stretch.stitches} {names.name(stretch.color)}")
+  }
+
+  text
 }
